@@ -1,0 +1,7 @@
+// Inputs that several modules' tests share.
+import ./ship { Ship }
+
+// A box 100 m long, 20 m wide and 10 m deep, whose answers can be worked out by hand.
+pub const barge_json: Str = embed "../examples/barge.json"
+
+pub fn barge() -> Ship { ship.parse_ship(barge_json) }
