@@ -5,3 +5,5 @@ import ./ship { Ship }
 pub const barge_json: Str = embed "../examples/barge.json"
 
 pub fn barge() -> Ship { ship.parse_ship(barge_json) }
+
+pub const barge_plan_json: Str = embed "../examples/barge-plan.json"

@@ -1,0 +1,56 @@
+// The plan's file: what's aboard after each step of loading.
+import json { Json }
+import ./ship { Block, Hold, Invalid, Name, total_mass }
+import ./units { Mass, max_mass }
+
+// In tonnes per cubic metre. The upper bound catches a figure that's given in kilograms.
+pub type Density = F64 where 0 < it <= 2, "must be above 0 and at most 2 tonnes per cubic metre"
+
+pub data Plan { name: Name, water_density: Density, steps: List<Step> }
+
+// `cargo` has a block for each line of the step's manifest, named for its hold.
+pub data Step { name: Name, cargo: List<Block> }
+
+data WrittenPlan { name: Name, water_density: Density = 1.025, steps: WrittenSteps }
+type WrittenSteps = List<WrittenStep> where it.size > 0, "needs one or more"
+data WrittenStep { name: Name, manifest: Map<Text, Mass> }
+
+WrittenPlan is Json
+
+pub fn parse_plan(source: [u8], holds: [Hold]) -> Plan {
+  written = ship.decode<WrittenPlan>(source)
+  var steps = List<Step>()
+  for index, step in written.steps {
+    cargo = stow(step.manifest, holds) catch e {
+      fail Invalid { message: "step {index + 1}: {e.message}" }
+    }
+
+    steps.push(Step { name: step.name, cargo })
+  }
+
+  Plan { name: written.name, water_density: written.water_density, steps }
+}
+
+// Puts each line of a manifest in its hold.
+fn stow(manifest: Map<Text, Mass>, holds: [Hold]) -> List<Block> {
+  claim if succeeds { result.sum(block => block.tonnes) == manifest.values().sum() }
+  claim if succeeds {
+    every block in result {
+      manifest.get(block.name) == block.tonnes
+        and holds.has(Hold { name: block.name, from: block.from, to: block.to })
+    }
+  }
+
+  var cargo = List<Block>()
+  for name, tonnes in manifest {
+    hold = holds.first_where(hold => hold.name == name)
+      else fail Invalid { message: "the ship has no hold named '{name}'" }
+    cargo.push(Block { name: hold.name, from: hold.from, to: hold.to, tonnes })
+  }
+
+  if total_mass(cargo) > max_mass {
+    fail Invalid { message: "the cargo must weigh at most 10,000,000 t" }
+  }
+
+  cargo
+}
