@@ -1,0 +1,62 @@
+// The hull is cut across into thin strips. Within a strip, weight and buoyancy are taken as even.
+import ./ship { Block, Ship }
+import ./units { Metres, Position, Tonnes }
+
+// No strip is longer than the hull divided by this, rounded up to a millimetre.
+const strips_per_length = 400
+
+// The strips' edges, from stern to bow. Strip i lies between cuts i and i + 1.
+pub type Cuts = List<Position> where it.size >= 2 and every i in 1..it.size { it[i - 1] < it[i] }
+
+// Cuts wherever anything in the ship's file begins, ends or bends, since shear peaks at such
+// places, and evenly between them.
+pub fn cut_hull(ship: Ship) -> Cuts {
+  var marks: List<Position> = ship.sections.map(section => section.x)
+  for limit in ship.limits { marks.push(limit.x) }
+  for block in ship.lightship { marks.extend([block.from, block.to]) }
+  for hold in ship.holds { marks.extend([hold.from, hold.to]) }
+  marks.sort()
+  marks.dedup()
+
+  longest = ship.length().units.ceil_div(strips_per_length)
+  var cuts: List<Position> = [marks[0]]
+  for i in 1..marks.size {
+    gap = (marks[i] - marks[i - 1]).units
+    pieces = gap.ceil_div(longest)
+    for piece in 1..=pieces { cuts.push(marks[i - 1] + Metres.units(gap * piece / pieces)) }
+  }
+
+  cuts
+}
+
+// Returns the weight on each strip.
+//
+// Each is a difference of two running totals, so rounding never adds up along the hull.
+pub fn spread(blocks: [Block], cuts: Cuts) -> List<Tonnes> {
+  require blocks.all(block => cuts[0] <= block.from and block.to <= cuts[cuts.size - 1])
+  claim result.size == cuts.size - 1
+  claim result.sum() == blocks.sum(block => block.tonnes)
+  claim every i, cut in cuts {
+    result[..i].sum() == blocks.sum(block => weight_aft_of(block, cut))
+  }
+
+  // No strip weighs less than nothing, and no weight strays outside its block.
+  claim every weight in result { weight >= 0 }
+  claim every i, weight in result {
+    if blocks.all(block => block.to <= cuts[i] or cuts[i + 1] <= block.from) { weight == 0 }
+  }
+
+  totals = cuts.map(cut => blocks.sum(block => weight_aft_of(block, cut)))
+  List.filled_by(cuts.size - 1, i => totals[i + 1] - totals[i])
+}
+
+fn weight_aft_of(block: Block, x: Position) -> Tonnes {
+  // It's in proportion to the part of the block that's aft of x, to within a kilogram.
+  spec whole = (block.to - block.from).units
+  spec part = (min(max(x, block.from), block.to) - block.from).units
+  claim result.units * whole <= block.tonnes.units * part < (result.units + 1) * whole
+
+  if x <= block.from { return 0 }
+  if x >= block.to { return block.tonnes }
+  Tonnes.units(block.tonnes.units * (x - block.from).units / (block.to - block.from).units)
+}

@@ -1,0 +1,33 @@
+import ./samples { barge, barge_json }
+import ./units { Mass }
+
+test "the barge is cut into even strips" {
+  cuts = cut_hull(barge())
+  expect cuts == List.filled_by(401, i => Metres.units(250 * i))
+}
+
+test "there's a cut at a bulkhead that falls between the even ones" {
+  cuts = cut_hull(ship.parse_ship(barge_json.replace("25", "25.123")))
+  expect cuts.has(25.123) and cuts[0] == 0 and cuts.last() == 100
+  for i in 1..cuts.size { expect cuts[i] - cuts[i - 1] <= 0.25 }
+}
+
+test "a weight that doesn't divide evenly loses nothing" {
+  blocks = [Block { name: "Ore", from: 1, to: 4, tonnes: 1 }]
+  expect spread(blocks, [0, 1, 2, 3, 4, 5]) == [0, 0.333, 0.333, 0.334, 0]
+}
+
+test "overlapping weights add" {
+  blocks = [
+    Block { name: "Ore", from: -2, to: 2, tonnes: 40 },
+    Block { name: "Ballast", from: 1, to: 4, tonnes: 3 },
+  ]
+  expect spread(blocks, [-2, 1, 2, 4]) == [30, 11, 2]
+}
+
+test "any weights add up exactly" (loads: List<(Position, Position, Mass)>) {
+  blocks = loads
+    .filter(((from, to, _)) => from != to)
+    .map(((a, b, tonnes)) => Block { name: "Load", from: min(a, b), to: max(a, b), tonnes })
+  expect spread(blocks, [-2000, -0.001, 0, 7.001, 2000]).sum() == ship.total_mass(blocks)
+}
