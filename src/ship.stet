@@ -12,7 +12,7 @@ pub data Block { name: Name, from: Position, to: Position, tonnes: Mass }
 pub data Hold { name: Name, from: Position, to: Position }
   where from < to, "'from' must be less than 'to'"
 
-type Draught = F64 where 0 <= it <= 2000, "must be from 0 to 2,000 m"
+type Draught = Metres where 0 <= it <= 2000, "must be from 0 to 2,000 m"
 type Area = F64 where 0 <= it <= 1_000_000, "must be from 0 to 1,000,000 square metres"
 
 pub type Draughts = List<Draught>
@@ -57,7 +57,7 @@ pub data Invalid { message: Text }
 pub fn Ship.stern(self) -> Position { @sections[0].x }
 pub fn Ship.bow(self) -> Position { @sections[@sections.size - 1].x }
 pub fn Ship.length(self) -> Metres { @bow() - @stern() }
-pub fn Ship.deepest_draught(self) -> F64 { @draughts[@draughts.size - 1] }
+pub fn Ship.deepest_draught(self) -> Metres { @draughts[@draughts.size - 1] }
 
 pub fn total_mass(blocks: [Block]) -> Tonnes { blocks.sum(block => block.tonnes) }
 
