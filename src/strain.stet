@@ -1,0 +1,108 @@
+// Sets shear and bending against the ship's limits, and picks the worst point.
+import ./ship { Limit, Limits }
+import ./units { Position, TonneMetres, Tonnes }
+
+// `scale` is how many of a Strain's counts make one `unit`.
+pub table Kind | unit: Str | scale: Int {
+  shear        | "t"       | 1000
+  hogging      | "t·m"     | 10_000_000
+  sagging      | "t·m"     | 10_000_000
+}
+
+// The size of a load at one place, and the limit there. Both are exact counts, so that shares of
+// different limits compare with no rounding.
+pub data Strain { kind: Kind, x: Position, load: Int, limit: Int } where load >= 0 and limit > 0
+
+pub fn Strain.is_over_limit(self) -> Bool { @load > @limit }
+
+// The share of the limit, in tenths of a percent. It's rounded up, so that a load that's over its
+// limit never shows as 100.0%.
+pub fn Strain.per_mille(self) -> i128 {
+  claim (result - 1) * @limit < 1000 * @load <= result * @limit
+  claim (result > 1000) == @is_over_limit()
+
+  (i128(@load) * 1000 + @limit - 1) / @limit
+}
+
+pub spec fn is_no_worse(strain: Strain, than: Strain) -> Bool {
+  strain.load * than.limit <= than.load * strain.limit
+}
+
+// Returns the position of the largest share, or of the first of several that tie.
+pub fn find_worst(strains: [Strain]) -> Size {
+  require strains.size > 0
+  claim result < strains.size
+  claim every strain in strains { is_no_worse(strain, strains[result]) }
+  claim every i in 0..result { not is_no_worse(strains[result], strains[i]) }
+  claim strains[result].is_over_limit() == strains.any(strain => strain.is_over_limit())
+
+  var worst: Size = 0
+  for i, strain in strains {
+    if i128(strain.load) * strains[worst].limit > i128(strains[worst].load) * strain.limit {
+      worst = i
+    }
+  }
+
+  worst
+}
+
+// `limits` and `shear` have a value for each cut.
+pub fn worst_shear(limits: [Limit], shear: [Tonnes]) -> Strain {
+  require limits.size == shear.size and shear.size > 0
+  claim any i in 0..shear.size { result == shear_strain(limits[i], shear[i]) }
+  claim every i in 0..shear.size { is_no_worse(shear_strain(limits[i], shear[i]), result) }
+  claim (not result.is_over_limit())
+    == every i in 0..shear.size { -limits[i].shear <= shear[i] <= limits[i].shear }
+
+  strains = List.filled_by(shear.size, i => shear_strain(limits[i], shear[i]))
+  strains[find_worst(strains)]
+}
+
+// `limits` and `bending` have a value for each cut.
+pub fn worst_bending(limits: [Limit], bending: [TonneMetres]) -> Strain {
+  require limits.size == bending.size and bending.size > 0
+  claim any i in 0..bending.size { result == bending_strain(limits[i], bending[i]) }
+  claim every i in 0..bending.size { is_no_worse(bending_strain(limits[i], bending[i]), result) }
+  claim (not result.is_over_limit())
+    == every i in 0..bending.size { -limits[i].sagging <= bending[i] <= limits[i].hogging }
+
+  strains = List.filled_by(bending.size, i => bending_strain(limits[i], bending[i]))
+  strains[find_worst(strains)]
+}
+
+fn shear_strain(limit: Limit, shear: Tonnes) -> Strain {
+  Strain { kind: :shear, x: limit.x, load: shear.units.abs(), limit: limit.shear.units }
+}
+
+fn bending_strain(limit: Limit, bending: TonneMetres) -> Strain {
+  if bending >= 0 {
+    Strain { kind: :hogging, x: limit.x, load: bending.units, limit: limit.hogging.units }
+  } else {
+    Strain { kind: :sagging, x: limit.x, load: -bending.units, limit: limit.sagging.units }
+  }
+}
+
+// Reads the limits at x off the straight line between the rows on either side.
+pub fn limit_at(limits: Limits, x: Position) -> Limit {
+  require limits[0].x <= x <= limits[limits.size - 1].x
+
+  next = max(limits.partition_point(limit => limit.x < x), 1)
+  aft = limits[next - 1]
+  fore = limits[next]
+  part = (x - aft.x).units
+  whole = (fore.x - aft.x).units
+  Limit {
+    x,
+    shear: Tonnes.units(interpolate(aft.shear.units, fore.shear.units, part, whole)),
+    hogging: TonneMetres.units(interpolate(aft.hogging.units, fore.hogging.units, part, whole)),
+    sagging: TonneMetres.units(interpolate(aft.sagging.units, fore.sagging.units, part, whole)),
+  }
+}
+
+// This rounds down, which is the safe side for a limit.
+fn interpolate(from: Int, to: Int, part: Int, whole: Int) -> Int {
+  require from > 0 and to > 0 and 0 <= part <= whole and whole > 0
+  claim result * whole <= from * whole + (to - from) * part < (result + 1) * whole
+
+  Int((i128(from) * (whole - part) + i128(to) * part) / whole)
+}
