@@ -25,11 +25,7 @@ pub fn balance(cuts: Cuts, weight: [Tonnes], buoyancy: [Tonnes]) -> Curves fails
     == (-10 <= force_aft(weight, buoyancy, bow) <= 10
       and -100 * length <= moment_aft(cuts, weight, buoyancy, bow, cuts[bow].units) <= 100 * length)
   claim if succeeds { describes(result, cuts, weight, buoyancy, cuts.size) }
-  claim if succeeds { result.shear[0] == 0 and result.bending[0] == 0 }
-  claim if succeeds {
-    -0.01 <= result.shear[bow] <= 0.01
-      and -100 * length <= result.bending[bow].units <= 100 * length
-  }
+  claim if succeeds { returns_to_zero(result, cuts) }
 
   curves = accumulate(cuts, weight, buoyancy)
   residue = curves.residue()
@@ -65,6 +61,18 @@ fn accumulate(cuts: Cuts, weight: [Tonnes], buoyancy: [Tonnes]) -> Curves {
 
 fn moment(force: Tonnes, arm: Metres) -> TonneMetres {
   TonneMetres.units(force.units * arm.units * 10)
+}
+
+// Both curves start from zero, and end within 0.01 t and 0.01 t times the length.
+pub spec fn returns_to_zero(curves: Curves, cuts: Cuts) -> Bool {
+  bow = cuts.size - 1
+  length = (cuts[bow] - cuts[0]).units
+  curves.shear.size == cuts.size
+    and curves.bending.size == cuts.size
+    and curves.shear[0] == 0
+    and curves.bending[0] == 0
+    and -0.01 <= curves.shear[bow] <= 0.01
+    and -100 * length <= curves.bending[bow].units <= 100 * length
 }
 
 // The rest defines shear and bending by statics, with no running totals, for the claims above.

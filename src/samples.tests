@@ -7,3 +7,9 @@ pub const barge_json: Str = embed "../examples/barge.json"
 pub fn barge() -> Ship { ship.parse_ship(barge_json) }
 
 pub const barge_plan_json: Str = embed "../examples/barge-plan.json"
+
+// A plan in fresh water, with a step for each manifest, such as `"Aft": 500, "Fore": 100`.
+pub fn plan_json(manifests: [Str]) -> Text {
+  steps = manifests.map(manifest => `{"name": "Load", "manifest": {` + manifest + "}}")
+  `{"name": "Trial", "water_density": 1, "steps": [` + steps.join(", ") + "]}"
+}

@@ -1,0 +1,120 @@
+// Works through every step of a plan, and says which comes closest to the ship's limits.
+import ./flotation { Afloat, CannotFloat, Hull }
+import ./girder { Curves, Residue }
+import ./plan { Plan, Step }
+import ./ship { Limit, Ship }
+import ./strain { Strain, find_worst, is_no_worse }
+import ./strips { Cuts }
+import ./units { Tonnes }
+
+// `limits` has a row for each cut.
+pub data Study { cuts: Cuts, limits: List<Limit>, conditions: List<Condition> }
+
+// The ship after one step. `weight` is the lightship and the cargo together, on each strip.
+pub data Condition { step: Step, weight: List<Tonnes>, outcome: Outcome }
+
+pub type Outcome = solved(Solution) | unsolved(Unsolved)
+pub type Unsolved = cannot_float(CannotFloat) | unbalanced(Residue)
+
+pub data Solution { afloat: Afloat, curves: Curves, worst_shear: Strain, worst_bending: Strain }
+
+// The worst point of the whole plan. `index` is its step's place in `conditions`.
+pub data Closest { index: Size, strain: Strain }
+
+pub fn study_plan(ship: Ship, plan: Plan) -> Study {
+  claim result.conditions.size == plan.steps.size
+  claim every i, condition in result.conditions {
+    condition.weight.sum()
+      == ship.lightship.sum(block => block.tonnes) + plan.steps[i].cargo.sum(block => block.tonnes)
+  }
+
+  claim every condition in result.conditions {
+    if condition.outcome is :solved(solution) {
+      girder.describes(
+        solution.curves, result.cuts, condition.weight, solution.afloat.buoyancy, result.cuts.size,
+      ) and girder.returns_to_zero(solution.curves, result.cuts)
+    }
+  }
+
+  // A plan is safe just when every step is solved and no point of any is over a limit.
+  claim result.is_safe() == every condition in result.conditions {
+    condition.outcome is :solved(solution) and is_within(solution.curves, result.limits)
+  }
+
+  cuts = strips.cut_hull(ship)
+  limits = cuts.map(cut => strain.limit_at(ship.limits, cut))
+  hull = Hull(ship, cuts, plan.water_density)
+
+  var conditions = List<Condition>()
+  for step in plan.steps {
+    weight = strips.spread(copy ship.lightship + step.cargo, cuts)
+    conditions.push(Condition { step, weight, outcome: solve(hull, cuts, limits, weight) })
+  }
+
+  Study { cuts, limits, conditions }
+}
+
+fn solve(hull: Hull, cuts: Cuts, limits: [Limit], weight: [Tonnes]) -> Outcome {
+  afloat = hull.float(weight) catch reason { return :unsolved(:cannot_float(reason)) }
+  curves = girder.balance(cuts, weight, afloat.buoyancy) catch residue {
+    return :unsolved(:unbalanced(residue))
+  }
+
+  worst_shear = strain.worst_shear(limits, curves.shear)
+  worst_bending = strain.worst_bending(limits, curves.bending)
+  :solved(Solution { afloat, curves, worst_shear, worst_bending })
+}
+
+spec fn is_within(curves: Curves, limits: [Limit]) -> Bool {
+  curves.shear.size == limits.size
+    and curves.bending.size == limits.size
+    and every i, limit in limits {
+      -limit.shear <= curves.shear[i] <= limit.shear
+        and -limit.sagging <= curves.bending[i] <= limit.hogging
+    }
+}
+
+pub fn Solution.worst(self) -> Strain {
+  claim result == @worst_shear or result == @worst_bending
+  claim is_no_worse(@worst_shear, result) and is_no_worse(@worst_bending, result)
+
+  both = [@worst_shear, @worst_bending]
+  both[find_worst(both)]
+}
+
+pub type Verdict = within_limits | over_limit | unsolved
+
+pub fn Condition.verdict(self) -> Verdict {
+  :solved(solution) = @outcome else return :unsolved
+  if solution.worst().is_over_limit() { :over_limit } else { :within_limits }
+}
+
+pub fn Study.is_safe(self) -> Bool {
+  @conditions.all(condition => condition.verdict() == :within_limits)
+}
+
+// Returns none if no step is solved.
+pub fn Study.closest(self) -> Closest? {
+  claim (result is none) == @conditions.all(condition => condition.outcome is :unsolved(_))
+  claim if result is some(closest) {
+    @conditions.get(closest.index) is some(condition)
+      and condition.outcome is :solved(solution)
+      and closest.strain == solution.worst()
+  }
+
+  claim if result is some(closest) {
+    every condition in @conditions {
+      if condition.outcome is :solved(solution) { is_no_worse(solution.worst(), closest.strain) }
+    }
+  }
+
+  var candidates = List<Closest>()
+  for index, condition in @conditions {
+    if condition.outcome is :solved(solution) {
+      candidates.push(Closest { index, strain: solution.worst() })
+    }
+  }
+
+  if candidates.is_empty() { return none }
+  candidates[find_worst(candidates.map(candidate => candidate.strain))]
+}
