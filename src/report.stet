@@ -1,0 +1,72 @@
+// The printed report: a line for each step, and then the worst point of the plan.
+import printf
+import unicode { Align }
+import ./plan { Plan }
+import ./ship { Ship, total_mass }
+import ./study { Condition, Study }
+import ./wording { exact, percent, position }
+
+table Column | heading: Str | align: Align {
+  number     | "Step"       | :right
+  step_name  | ""           | :left
+  cargo      | "Cargo t"    | :right
+  aft        | "Aft m"      | :right
+  fore       | "Fore m"     | :right
+  shear      | "Shear"      | :right
+  shear_at   | "at m"       | :right
+  bending    | "Bending"    | :right
+  bending_at | "at m"       | :right
+  direction  | ""           | :left
+  verdict    | ""           | :left
+}
+
+pub fn report(ship: Ship, plan: Plan, study: Study) -> Text {
+  var rows: List<List<Text>> = [Column.all.map(column => Text(column.heading))]
+  for index, condition in study.conditions { rows.push(row(index, condition)) }
+
+  title = printf.replace_control_chars("{ship.name}: {plan.name}")
+  steps = unicode.format_table(rows, Column.all.map(column => column.align))
+  findings = findings(ship, study).map(line => printf.replace_control_chars(line))
+  "{title}\n\n{steps}\n{findings.join("\n")}\n"
+}
+
+fn row(index: Int, condition: Condition) -> List<Text> {
+  step = condition.step
+  start: List<Text> = ["{index + 1}", step.name, exact(total_mass(step.cargo))]
+  :solved(solution) =
+    condition.outcome else return start + ["-", "-", "-", "-", "-", "-", "", "UNSOLVED"]
+
+  waterline = solution.afloat.waterline
+  shear = solution.worst_shear
+  bending = solution.worst_bending
+  direction = if bending.load == 0 { "" } else { bending.kind.name }
+  flag = if condition.verdict() == :over_limit { "OVER LIMIT" } else { "" }
+  start + [
+    wording.draught(waterline.aft),
+    wording.draught(waterline.fore),
+    percent(shear),
+    position(shear),
+    percent(bending),
+    position(bending),
+    direction,
+    flag,
+  ]
+}
+
+fn findings(ship: Ship, study: Study) -> List<Text> {
+  var lines = List<Text>()
+  for index, condition in study.conditions {
+    if condition.outcome is :unsolved(reason) {
+      lines.push("Step {index + 1} is unsolved: {wording.describe_unsolved(reason, ship)}.")
+    }
+  }
+
+  if study.closest() is some(closest) {
+    lines.push("{wording.describe_closest_step(study, closest.index)}.")
+    lines.push("Worst point: {wording.describe_strain(closest.strain)}.")
+  }
+
+  lines.push(wording.describe_tolerance(ship))
+  lines.push(wording.describe_verdict(study))
+  lines
+}

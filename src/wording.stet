@@ -1,0 +1,77 @@
+// The figures and sentences that the printed report and the chart share.
+import ./girder
+import ./ship { Ship }
+import ./strain { Strain }
+import ./study { Study, Unsolved }
+import ./units { Metres }
+
+// Rounds a result to the places that mean something at its size.
+pub fn figure(value: F64) -> Text {
+  places = if value.abs() >= 1000 { 0 } else if value.abs() >= 10 { 1 } else { 3 }
+  fixed(value, places).without_trailing_zeros().with_commas()
+}
+
+// Unlike `figure`, this drops no digits, so that it can be checked against a manifest.
+pub fn exact<D: Decimal>(amount: D) -> Text { amount.text().without_trailing_zeros().with_commas() }
+
+pub fn percent(strain: Strain) -> Text {
+  per_mille = strain.per_mille()
+  "{per_mille / 10}.{per_mille % 10}%"
+}
+
+pub fn position(strain: Strain) -> Text { fixed(F64(strain.x), 1) }
+pub fn draught(depth: Metres) -> Text { fixed(F64(depth), 2) }
+
+// Rounding first keeps a tiny negative number from printing as -0.0.
+fn fixed(value: F64, places: Int) -> Text { value.round_to(places).to_fixed(places) }
+
+pub fn describe_strain(strain: Strain) -> Text {
+  kind = strain.kind
+  load = "{figure(F64(strain.load) / F64(kind.scale))} {kind.unit}"
+  limit = "{figure(F64(strain.limit) / F64(kind.scale))} {kind.unit}"
+  "{kind.name} of {load} at {position(strain)} m is {percent(strain)} of the limit there, {limit}"
+}
+
+pub fn describe_unsolved(reason: Unsolved, ship: Ship) -> Text {
+  deepest = "the table's last draught, {exact(ship.deepest_draught())} m"
+  match reason {
+    :cannot_float(:too_heavy(capacity)) => "the hull carries only {exact(capacity)} t at {deepest}"
+    :cannot_float(:off_the_table(end)) => "the {end.name} would sink below {deepest}"
+    :unbalanced(residue) =>
+      "no tilt was found to balance it, leaving {describe_residue(residue)} at the bow"
+  }
+}
+
+fn describe_residue(residue: girder.Residue) -> Text {
+  "{figure(F64(residue.shear))} t and {figure(F64(residue.bending))} t·m"
+}
+
+pub fn describe_tolerance(ship: Ship) -> Text {
+  allowed = girder.tolerance(ship.length())
+  "In each solved step, shear and bending return to zero at both ends"
+    + " within {exact(allowed.shear)} t and {exact(allowed.bending)} t·m."
+}
+
+pub fn describe_verdict(study: Study) -> Text {
+  if study.is_safe() { return "Every step is within the limits." }
+  over = study.conditions.count(condition => condition.verdict() == :over_limit)
+  unsolved = study.conditions.count(condition => condition.verdict() == :unsolved)
+
+  var faults = List<Text>()
+  if over > 0 {
+    faults.push("{over.with_noun("step is", "steps are")} over a limit")
+  }
+
+  if unsolved > 0 {
+    faults.push("{unsolved.with_noun("step is", "steps are")} unsolved")
+  }
+
+  "The plan fails: {faults.join(", and ")}."
+}
+
+// An unsolved step may well be worse than any that was solved, so this says when there are some.
+pub fn describe_closest_step(study: Study, index: Size) -> Text {
+  has_unsolved = study.conditions.any(condition => condition.verdict() == :unsolved)
+  worst = if has_unsolved { "Worst solved step" } else { "Worst step" }
+  "{worst}: {index + 1}, {study.conditions[index].step.name}"
+}
