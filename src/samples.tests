@@ -13,3 +13,7 @@ pub fn plan_json(manifests: [Str]) -> Text {
   steps = manifests.map(manifest => `{"name": "Load", "manifest": {` + manifest + "}}")
   `{"name": "Trial", "water_density": 1, "steps": [` + steps.join(", ") + "]}"
 }
+
+// A made-up bulk carrier of 180 m, with a shaped hull and ballast tanks under its holds.
+pub const bulker_json: Str = embed "../examples/bulker.json"
+pub const bulker_plan_json: Str = embed "../examples/bulker-plan.json"

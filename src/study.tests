@@ -1,4 +1,4 @@
-import ./samples { barge, barge_json, plan_json }
+import ./samples { barge, barge_json, bulker_json, bulker_plan_json, plan_json }
 
 fn study_of(ship: Ship, manifests: [Str]) -> Study {
   study_plan(ship, plan.parse_plan(plan_json(manifests), ship.holds))
@@ -65,5 +65,63 @@ test "a box matches the formulas" (aft: Load, middle: Load, fore: Load) {
 
     expect (F64(solution.curves.shear[i]) - shear).abs() < 0.02
     expect (F64(solution.curves.bending[i]) - bending).abs() < 1
+  }
+}
+
+// Reads a value off straight lines through the points.
+fn read_off(points: [(F64, F64)], x: F64) -> F64 {
+  for i in 1..points.size {
+    (x0, y0) = points[i - 1]
+    (x1, y1) = points[i]
+    if x0 <= x <= x1 { return y0 + (y1 - y0) * (x - x0) / (x1 - x0) }
+  }
+
+  panic("{x} is outside the table")
+}
+
+fn area_at(ship: Ship, x: F64, draught: F64) -> F64 {
+  along = ship.sections.map(section => {
+    up = List.filled_by(ship.draughts.size, i => (F64(ship.draughts[i]), F64(section.areas[i])))
+    (F64(section.x), read_off(up, draught))
+  })
+
+  read_off(along, x)
+}
+
+// This walks the hull 5 cm at a time, at the reported waterline. That's rounded to a millimetre, or
+// 5 t of this ship, which sets how closely the two can agree.
+test "a shaped hull matches a plain integration of its table" {
+  ship = ship.parse_ship(bulker_json)
+  study = study_plan(ship, plan.parse_plan(bulker_plan_json, ship.holds))
+  for condition in study.conditions {
+    :solved(solution) = condition.outcome else panic("every step of the example is solved")
+    waterline = solution.afloat.waterline
+    blocks = copy ship.lightship + condition.step.cargo
+
+    var shear = 0.0, bending = 0.0, worst_share = 0.0
+    for slice in 0..3600 {
+      x = (F64(slice) + 0.5) * 0.05
+      draught = read_off([(0, F64(waterline.aft)), (180, F64(waterline.fore))], x)
+      var load = -1.025 * area_at(ship, x, draught)
+      for block in blocks {
+        if F64(block.from) < x < F64(block.to) {
+          load += F64(block.tonnes) / F64(block.to - block.from)
+        }
+      }
+
+      bending += (shear + load * 0.025) * 0.05
+      shear += load * 0.05
+      end = x + 0.025 - 1e-9
+      for share in [
+        shear.abs() / read_off(ship.limits.map(row => (F64(row.x), F64(row.shear))), end),
+        bending / read_off(ship.limits.map(row => (F64(row.x), F64(row.hogging))), end),
+        -bending / read_off(ship.limits.map(row => (F64(row.x), F64(row.sagging))), end),
+      ] {
+        worst_share = max(worst_share, share)
+      }
+    }
+
+    expect shear.abs() < 3 and bending.abs() < 270
+    expect (worst_share - F64(solution.worst().load) / F64(solution.worst().limit)).abs() < 0.002
   }
 }
