@@ -1,9 +1,10 @@
-// hull-loads SHIP PLAN
+// hull-loads SHIP PLAN [--svg FILE]
 //
 // This is the only module that reads or writes anything.
 import cli
 import io
 import system
+import ./chart
 import ./plan
 import ./report
 import ./ship { Invalid }
@@ -14,14 +15,25 @@ import ./study
 data Options {
   ship: cli.File,  // the ship's sections, empty weight, holds and limits, as JSON
   plan: cli.File,  // the cargo in each hold after each step, as JSON
+  svg: cli.File?,  // also draw the chart, and save it here
 }
 
-Options is cli.Cli { ship as "SHIP", plan as "PLAN" }
+Options is cli.Cli { ship as "SHIP", plan as "PLAN", svg as "--svg FILE" }
 
 type Failure = bad_input(Text) | write_failed(Text)
 
 fn read_input(file: cli.File) -> List<u8> {
   io.read(file.path()) catch e { fail Failure.bad_input("{e}") }
+}
+
+fn save_chart(options: Options, file: cli.File, drawing: Str) {
+  for input in [options.ship, options.plan] {
+    if io.is_same_file(input.path(), file.path()) {
+      fail Failure.bad_input("--svg names one of the inputs")
+    }
+  }
+
+  io.save_or_print(file.path(), add => add(drawing))
 }
 
 // Returns whether every step is within the limits.
@@ -35,6 +47,12 @@ fn run(options: Options) -> Bool {
   }
 
   results = study.study_plan(vessel, loading)
+  if options.svg is some(file) {
+    save_chart(options, file, chart.chart(vessel, loading, results)) catch io.Error(e) {
+      fail Failure.write_failed("the chart wasn't saved: {e}")
+    }
+  }
+
   io.with_stdout(print => print(report.report(vessel, loading, results))) catch e {
     fail Failure.write_failed("the report is incomplete: {e.text()}")
   }

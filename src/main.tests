@@ -1,5 +1,5 @@
 // These tests run the real main on a simulated machine.
-import server/scenarios { CommandResult, run_command, start_command, write_file }
+import server/scenarios { CommandResult, read_file, run_command, start_command, write_file }
 import ./samples { barge_json, barge_plan_json, plan_json }
 
 fn with_tool(scene: fn()) {
@@ -89,6 +89,32 @@ test "bad input exits with 2, and says which file it's in" with scenarios {
   })
 }
 
+test "--svg saves the chart, even of a plan that fails, and prints the same report" with scenarios {
+  with_tool(() => {
+    write_file("plan", plan_json([`"Middle": 7000`]))
+    expect run_command("ship plan --svg out.svg") == run_command("ship plan")
+    expect read_file("out.svg") is some(drawing) and drawing.contains("OVER LIMIT 109.4%")
+  })
+}
+
+test "the chart never replaces an input" with scenarios {
+  with_tool(() => {
+    for input in ["ship", "./plan"] {
+      expect run_command("ship plan --svg {input}")
+        == CommandResult { exit_code: 2, stderr: "hull-loads: --svg names one of the inputs\n" }
+    }
+
+    expect read_file("ship") == barge_json and read_file("plan") == barge_plan_json
+  })
+}
+
+test "a chart that can't be saved exits with 3" with scenarios {
+  with_tool(() => {
+    result = run_command("ship plan --svg missing/out.svg")
+    expect result.exit_code == 3 and result.stderr.contains("the chart wasn't saved")
+  })
+}
+
 test "a name can't send control characters to the terminal" with scenarios {
   with_tool(() => {
     write_file("plan", barge_plan_json.replace("iddle f", `\u001b`).replace("Fill", `\u001b`))
@@ -112,5 +138,7 @@ test "damaged input is studied or refused, and never panics" (position: u16, new
 
   vessel = ship.parse_ship(input[..barge_json.size]) catch _ { return }
   loading = plan.parse_plan(input[barge_json.size..], vessel.holds) catch _ { return }
-  _ = report.report(vessel, loading, study.study_plan(vessel, loading))
+  results = study.study_plan(vessel, loading)
+  _ = report.report(vessel, loading, results)
+  _ = chart.chart(vessel, loading, results)
 }

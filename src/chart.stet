@@ -1,0 +1,154 @@
+// The chart: a headline, and then a card for each step, with its curves stacked over one ruler.
+import markup
+import unicode/wrapping
+import ./panels { Extents, Panel }
+import ./plan { Plan }
+import ./ship { Ship, total_mass }
+import ./study { Condition, Study }
+import ./strips
+import ./svg { Rect }
+import ./units { Tonnes }
+import ./wording
+
+const style: Html = embed "style.svg"
+
+const page_width = 1440.0
+const margin = 24.0
+const gutter = 16.0
+const headline_height = 124.0
+const card_height = 490.0
+
+// What every card is drawn from.
+data Sheet { ship: read Ship, study: read Study, lightship: List<Tonnes>, extents: Extents }
+
+pub fn chart(ship: Ship, plan: Plan, study: Study) -> Text {
+  lightship = strips.spread(ship.lightship, study.cuts)
+  sheet = Sheet { ship, study, lightship, extents: Extents.of(study) }
+  title = "{ship.name}: {plan.name}"
+
+  var drawing = headline(title, study), bottom = headline_height
+  drawing.add(legend(bottom + 12))
+
+  count = study.conditions.size
+  columns = if count == 4 { 2 } else { min(count, 3) }
+  width = (page_width - 2 * margin + gutter) / F64(columns) - gutter
+  worst = study.closest()?.index
+  cards_top = bottom + 28
+  for index in 0..count {
+    area = Rect {
+      left: margin + F64(index % columns) * (width + gutter),
+      top: cards_top + F64(index / columns) * (card_height + gutter),
+      width,
+      height: card_height,
+    }
+
+    drawing.add(svg.window(area, sheet.card(index, width, worst == index)))
+    bottom = area.bottom()
+  }
+
+  drawing.add(svg.text("quiet", margin, bottom + 26, wording.describe_tolerance(ship)))
+  document(title, bottom + 44, drawing).xml()
+}
+
+fn document(title: Str, height: F64, drawing: Html) -> Html {
+  page = svg.rect("page", Rect { left: 0, top: 0, width: page_width, height })
+  """
+    <svg xmlns="http://www.w3.org/2000/svg" width="{page_width}" height="{height}"
+      viewBox="0 0 {page_width} {height}">
+    <title>{title}</title>
+    {style}{page}{drawing}</svg>
+
+    """
+}
+
+fn headline(title: Str, study: Study) -> Html {
+  width = page_width - 2 * margin
+  var drawing = svg.text("title", margin, 46, svg.shorten(title, 26, width))
+  tone = if study.is_safe() { "" } else { "alarm" }
+  drawing.add(svg.text("lead strong {tone}", margin, 76, wording.describe_verdict(study)))
+  if study.closest() is some(closest) {
+    step = svg.shorten(wording.describe_closest_step(study, closest.index), 16, width / 3)
+    point = wording.describe_strain(closest.strain)
+    drawing.add(svg.text("lead", margin, 100, "{step}. Worst point: {point}."))
+  }
+
+  drawing
+}
+
+fn legend(y: F64) -> Html {
+  keys = [
+    ("lightship", "Empty ship"),
+    ("cargo", "Cargo"),
+    ("buoyancy", "Buoyancy"),
+    ("shear", "Shear"),
+    ("bending", "Bending"),
+    ("forbidden limit", "Beyond the limit"),
+  ]
+  var drawing: Html = "", x = margin
+  for (swatch, label) in keys {
+    drawing.add(svg.rect(swatch, Rect { left: x, top: y - 10, width: 18, height: 12 }))
+    drawing.add(svg.text("", x + 24, y, label))
+    x += 44 + svg.text_width(label, 12)
+  }
+
+  note = "The stern is at the left. All steps share their scales, and the worst is outlined."
+  drawing.add(svg.text("quiet end", page_width - margin, y, note))
+  drawing
+}
+
+fn Sheet.card(self, index: Size, width: F64, is_worst: Bool) -> Html {
+  condition = @study.conditions[index]
+  frame = Rect { left: 0, top: 0, width, height: card_height }
+  var drawing = svg.rect(if is_worst { "card worst" } else { "card" }, frame)
+  drawing.add(card_heading(index, condition, width))
+
+  // The room above the largest value keeps a curve off the panel's edge.
+  most = @extents
+  weights = Panel(plot_area(width, 78, 96), @ship, 0, 1.05 * most.per_metre)
+  shear = Panel(plot_area(width, 202, 116), @ship, -1.15 * most.shear, 1.15 * most.shear)
+  bending = Panel(plot_area(width, 346, 116), @ship, -1.15 * most.bending, 1.15 * most.bending)
+
+  drawing.add(weights.weights(@study, @lightship, condition))
+  match condition.outcome {
+    :solved(solution) => {
+      drawing.add(shear.shear(@ship, @study, solution))
+      drawing.add(bending.bending(@ship, @study, solution))
+      drawing.add(bending.ruler())
+    }
+    :unsolved(reason) => {
+      drawing.add(weights.ruler())
+      why = "This step is unsolved, so it has no shear or bending: "
+        + "{wording.describe_unsolved(reason, @ship)}."
+      for row, words in wrapping.at_spaces(why, width - 48, word => svg.text_width(word, 16)) {
+        drawing.add(
+          svg.text("lead alarm middle", width / 2, bending.area.top - 40 + 22 * F64(row), words)
+        )
+      }
+    }
+  }
+
+  drawing
+}
+
+fn plot_area(card_width: F64, top: F64, height: F64) -> Rect {
+  Rect { left: 68, top, width: card_width - 92, height }
+}
+
+fn card_heading(index: Size, condition: Condition, width: F64) -> Html {
+  var facts = "Cargo {wording.exact(total_mass(condition.step.cargo))} t", standing = "UNSOLVED"
+  if condition.outcome is :solved(solution) {
+    waterline = solution.afloat.waterline
+    facts.add(" · draught {wording.draught(waterline.aft)} m aft,")
+    facts.add(" {wording.draught(waterline.fore)} m forward")
+    worst = solution.worst()
+    standing = "{if worst.is_over_limit() { "OVER LIMIT " } else { "" }}{wording.percent(worst)}"
+  }
+
+  tone = if condition.verdict() == :within_limits { "" } else { "alarm" }
+  room = width - 44 - svg.text_width(standing, 17)
+  Html.join([
+    svg.text("heading", 16, 27, svg.shorten("{index + 1}. {condition.step.name}", 15, room)),
+    svg.text("heading end {tone}", width - 16, 27, standing),
+    svg.text("quiet", 16, 46, facts),
+  ])
+}

@@ -1,0 +1,41 @@
+import ./samples { barge, plan_json }
+import ./plan
+
+// Each panel here is 100 px square, so a pixel is a metre along the barge.
+const square = Rect { left: 0, top: 0, width: 100, height: 100 }
+
+fn middle_loaded(tonnes: Int) -> (Study, Solution) {
+  loading = plan.parse_plan(plan_json(["\"Middle\": {tonnes}"]), barge().holds)
+  results = study.study_plan(barge(), loading)
+  :solved(solution) = results.conditions[0].outcome else panic("the barge floats")
+  (results, solution)
+}
+
+test "weight and buoyancy are drawn in tonnes per metre" {
+  (results, _) = middle_loaded(6000)
+  drawing = Panel(square, barge(), 0, 200)
+    .weights(results, List.filled(400, 5), results.conditions[0])
+    .into_text()
+  expect drawing.contains(" 25,90 25,30 ") and drawing.contains(" 75,30 75,90 ")
+  expect drawing.contains("class='buoyancy' points='0,100 0,60 ")
+}
+
+test "shear is drawn between its limits, and marked at its worst point" {
+  (results, solution) = middle_loaded(6000)
+  drawing = Panel(square, barge(), -2500, 2500).shear(barge(), results, solution).into_text()
+  expect drawing.contains("class='allowed' points='0,10 100,10 100,90 0,90'")
+  expect drawing.contains("class='marker shear' cx='25' cy='80'")
+  expect drawing.contains("class='gap' points='25,80 25,90'")
+}
+
+test "sagging is drawn downward, and in red past its own limit" {
+  (results, solution) = middle_loaded(7200)
+  drawing = Panel(square, barge(), -50_000, 50_000).bending(barge(), results, solution).into_text()
+  expect drawing.contains("class='allowed' points='0,0 100,0 100,90 0,90'")
+  expect drawing.contains("class='marker alarm' cx='50' cy='95'")
+}
+
+test "the scales take in a curve that's beyond its limit" {
+  (results, _) = middle_loaded(10_000)
+  expect Extents.of(results) == Extents { per_metre: 220, shear: 2500, bending: 62_500 }
+}

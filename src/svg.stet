@@ -1,0 +1,87 @@
+// The shapes, text and scales that the chart is drawn with. All sizes are in pixels.
+import markup
+import unicode
+
+pub data Point { x: F64, y: F64 }
+pub data Rect { left: F64, top: F64, width: F64, height: F64 }
+
+pub fn Rect.right(self) -> F64 { @left + @width }
+pub fn Rect.bottom(self) -> F64 { @top + @height }
+
+// Maps the values from `low` to `high` onto the pixels from `start` to `end`.
+pub data Scale { low: F64, high: F64, start: F64, end: F64 } where low < high
+
+pub fn Scale.at(self, value: F64) -> F64 {
+  @start + (@end - @start) * (value - @low) / (@high - @low)
+}
+
+// Returns round values that are at least `gap` pixels apart.
+pub fn Scale.ticks(self, gap: F64) -> List<F64> {
+  least = (@high - @low) * gap / (@end - @start).abs()
+  power = F64(10).pow(least.log10().floor())
+  step = [power, 2 * power, 5 * power].first_where(step => step >= least) else (10 * power)
+
+  var ticks = List<F64>(), count = (@low / step).ceil()
+  while count * step <= @high {
+    ticks.push(count * step)
+    count += 1
+  }
+
+  ticks
+}
+
+fn px(pixels: F64) -> F64 { pixels.round_to(1) }
+
+// Each `style` is a list of classes from style.svg.
+pub fn rect(style: Str, area: Rect) -> Html {
+  place = (px(area.left), px(area.top))
+  size = (px(area.width), px(area.height))
+  "<rect class='{style}' x='{place.0}' y='{place.1}' width='{size.0}' height='{size.1}'/>\n"
+}
+
+pub fn line(style: Str, points: [Point]) -> Html {
+  pairs = points.map(point => "{px(point.x)},{px(point.y)}").join(" ")
+  "<polyline class='{style}' points='{pairs}'/>\n"
+}
+
+pub fn dot(style: Str, x: F64, y: F64) -> Html {
+  "<circle class='{style}' cx='{px(x)}' cy='{px(y)}' r='4'/>\n"
+}
+
+pub fn text(style: Str, x: F64, y: F64, words: Str) -> Html {
+  "<text class='{style}' x='{px(x)}' y='{px(y)}'>{words}</text>\n"
+}
+
+// Draws `content` with its origin at the area's corner, and cuts off whatever falls outside.
+pub fn window(area: Rect, content: Html) -> Html {
+  place = (px(area.left), px(area.top))
+  size = (px(area.width), px(area.height))
+  "<svg x='{place.0}' y='{place.1}' width='{size.0}' height='{size.1}'>\n{content}</svg>\n"
+}
+
+// The reader's font isn't known, so this is a generous guess.
+pub fn text_width(words: Str, font_size: F64) -> F64 {
+  F64(unicode.display_width(words)) * font_size * 0.6
+}
+
+pub fn shorten(words: Str, font_size: F64, width: F64) -> Text {
+  if text_width(words, font_size) <= width { return words }
+  var kept = ""
+  for char in words.chars {
+    if text_width("{kept}{char}…", font_size) > width { break }
+    kept.push_char(char)
+  }
+
+  "{kept}…"
+}
+
+test "ticks are round, and fall inside the scale" {
+  expect Scale { low: -130, high: 90, start: 110, end: 0 }.ticks(20) == [-100, -50, 0, 50]
+  expect Scale { low: 0, high: 180, start: 0, end: 360 }.ticks(40)
+    == [0, 20, 40, 60, 80, 100, 120, 140, 160, 180]
+}
+
+test "a long name is cut to fit" {
+  expect shorten("Hold 1", 10, 40) == "Hold 1"
+  expect shorten("Fore ballast", 10, 40) == "Fore …"
+}
