@@ -1,6 +1,7 @@
-// The chart: a headline, and then a card for each step, with its curves stacked over one ruler.
+// The chart: a headline, an overview, and a card for each step with its curves stacked.
 import markup
 import unicode/wrapping
+import ./overview
 import ./panels { Extents, Panel }
 import ./plan { Plan }
 import ./ship { Ship, total_mass }
@@ -14,8 +15,9 @@ const style: Html = embed "style.svg"
 
 const page_width = 1440.0
 const margin = 24.0
+const content_width = page_width - 2 * margin
 const gutter = 16.0
-const headline_height = 124.0
+const headline_height = 118.0
 const card_height = 490.0
 
 // What every card is drawn from.
@@ -26,14 +28,22 @@ pub fn chart(ship: Ship, plan: Plan, study: Study) -> Text {
   sheet = Sheet { ship, study, lightship, extents: Extents.of(study) }
   title = "{ship.name}: {plan.name}"
 
-  var drawing = headline(title, study), bottom = headline_height
-  drawing.add(legend(bottom + 12))
+  summary = Rect {
+    left: margin,
+    top: headline_height,
+    width: content_width,
+    height: overview.height(study),
+  }
+
+  var drawing = headline(title, study), bottom = summary.bottom()
+  drawing.add(svg.window(summary, overview.overview(study, content_width)))
+  drawing.add(legend(bottom + 30))
 
   count = study.conditions.size
   columns = if count == 4 { 2 } else { min(count, 3) }
-  width = (page_width - 2 * margin + gutter) / F64(columns) - gutter
+  width = (content_width + gutter) / F64(columns) - gutter
   worst = study.closest()?.index
-  cards_top = bottom + 28
+  cards_top = bottom + 46
   for index in 0..count {
     area = Rect {
       left: margin + F64(index % columns) * (width + gutter),
@@ -62,12 +72,11 @@ fn document(title: Str, height: F64, drawing: Html) -> Html {
 }
 
 fn headline(title: Str, study: Study) -> Html {
-  width = page_width - 2 * margin
-  var drawing = svg.text("title", margin, 46, svg.shorten(title, 26, width))
+  var drawing = svg.text("title", margin, 46, svg.shorten(title, 26, content_width))
   tone = if study.is_safe() { "" } else { "alarm" }
   drawing.add(svg.text("lead strong {tone}", margin, 76, wording.describe_verdict(study)))
   if study.closest() is some(closest) {
-    step = svg.shorten(wording.describe_closest_step(study, closest.index), 16, width / 3)
+    step = svg.shorten(wording.describe_closest_step(study, closest.index), 16, content_width / 3)
     point = wording.describe_strain(closest.strain)
     drawing.add(svg.text("lead", margin, 100, "{step}. Worst point: {point}."))
   }

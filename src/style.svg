@@ -2,7 +2,8 @@
   text { font: 12px "Helvetica Neue", Arial, "Liberation Sans", sans-serif; fill: #1d2b36 }
   polyline { fill: none; stroke-linejoin: round }
   .page { fill: #f3f1ec }
-  .card { fill: #fff; stroke: #d9d5cb; rx: 6px }
+  .band { fill: #f3f1ec }
+  .card, .frame { fill: #fff; stroke: #d9d5cb; rx: 6px }
   .card.worst { stroke: #1d2b36; stroke-width: 4 }
   .title { font-size: 26px; font-weight: bold }
   .lead { font-size: 16px }

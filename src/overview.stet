@@ -1,0 +1,69 @@
+// The top of the chart: a pair of bars for each step, for its shares of the limits.
+import markup
+import ./strain { Strain }
+import ./study { Study }
+import ./svg { Point, Rect, Scale }
+import ./wording
+
+const heading_height = 52.0
+const row_height = 28.0
+const names_width = 260.0
+
+pub fn height(study: Study) -> F64 {
+  heading_height + row_height * F64(study.conditions.size) + 10
+}
+
+pub fn overview(study: Study, width: F64) -> Html {
+  closest = study.closest()
+  most = if closest is some(worst) { max(percentage(worst.strain), 100) } else { 100 }
+  scale = Scale { low: 0, high: most, start: names_width, end: width - 150 }
+
+  var drawing = svg.rect("frame", Rect { left: 0, top: 0, width, height: height(study) })
+  drawing.add(svg.text("heading", 16, 27, "Share of the local limit, at each step's worst points"))
+  if closest is some(worst) {
+    band = Rect { left: 8, top: row_top(worst.index), width: width - 16, height: row_height }
+    drawing.add(svg.rect("band", band))
+  }
+
+  drawing.add(grid(scale, row_top(study.conditions.size)))
+  for index, condition in study.conditions {
+    top = row_top(index)
+    name = svg.shorten("{index + 1}. {condition.step.name}", 12, names_width - 24)
+    drawing.add(svg.text(if closest?.index == index { "strong" } else { "" }, 16, top + 18, name))
+    if condition.outcome is :solved(solution) {
+      drawing.add(bar("shear", solution.worst_shear, scale, top + 3))
+      drawing.add(bar("bending", solution.worst_bending, scale, top + 15))
+    } else {
+      drawing.add(svg.text("strong alarm", scale.start + 6, top + 18, "UNSOLVED"))
+    }
+  }
+
+  drawing
+}
+
+fn row_top(index: Int) -> F64 { heading_height + row_height * F64(index) }
+
+fn percentage(strain: Strain) -> F64 { 100 * F64(strain.load) / F64(strain.limit) }
+
+fn grid(scale: Scale, bottom: F64) -> Html {
+  var drawing: Html = ""
+  for tick in scale.ticks(90) {
+    x = scale.at(tick)
+    drawing.add(svg.line("grid", [Point { x, y: heading_height }, Point { x, y: bottom }]))
+    drawing.add(svg.text("small quiet middle", x, heading_height - 5, "{wording.figure(tick)}%"))
+  }
+
+  x = scale.at(100)
+  drawing.add(svg.line("limit", [Point { x, y: heading_height }, Point { x, y: bottom }]))
+  drawing
+}
+
+fn bar(style: Str, strain: Strain, scale: Scale, top: F64) -> Html {
+  end = scale.at(percentage(strain))
+  tone = if strain.is_over_limit() { "strong alarm" } else { style }
+  label = "{wording.percent(strain)} {if strain.load == 0 { style } else { strain.kind.name }}"
+  Html.join([
+    svg.rect(style, Rect { left: scale.start, top, width: end - scale.start, height: 10 }),
+    svg.text("small {tone}", end + 6, top + 9, label),
+  ])
+}
