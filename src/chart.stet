@@ -4,6 +4,7 @@ import unicode/wrapping
 import ./overview
 import ./panels { Extents, Panel }
 import ./plan { Plan }
+import ./profile
 import ./ship { Ship, total_mass }
 import ./study { Condition, Study }
 import ./strips
@@ -18,7 +19,7 @@ const margin = 24.0
 const content_width = page_width - 2 * margin
 const gutter = 16.0
 const headline_height = 118.0
-const card_height = 490.0
+const card_height = 564.0
 
 // What every card is drawn from.
 data Sheet { ship: read Ship, study: read Study, lightship: List<Tonnes>, extents: Extents }
@@ -88,6 +89,7 @@ fn legend(y: F64) -> Html {
   keys = [
     ("lightship", "Empty ship"),
     ("cargo", "Cargo"),
+    ("cargo changed", "Changed in this step"),
     ("buoyancy", "Buoyancy"),
     ("shear", "Shear"),
     ("bending", "Bending"),
@@ -111,11 +113,20 @@ fn Sheet.card(self, index: Size, width: F64, is_worst: Bool) -> Html {
   var drawing = svg.rect(if is_worst { "card worst" } else { "card" }, frame)
   drawing.add(card_heading(index, condition, width))
 
+  previous = @study.conditions[max(index - 1, 0)].step
+  waterline = if condition.outcome is :solved(solution) {
+    some(solution.afloat.waterline)
+  } else {
+    none
+  }
+
+  drawing.add(profile.profile(plot_area(width, 58, 70), @ship, condition.step, previous, waterline))
+
   // The room above the largest value keeps a curve off the panel's edge.
   most = @extents
-  weights = Panel(plot_area(width, 78, 96), @ship, 0, 1.05 * most.per_metre)
-  shear = Panel(plot_area(width, 202, 116), @ship, -1.15 * most.shear, 1.15 * most.shear)
-  bending = Panel(plot_area(width, 346, 116), @ship, -1.15 * most.bending, 1.15 * most.bending)
+  weights = Panel(plot_area(width, 152, 96), @ship, 0, 1.05 * most.per_metre)
+  shear = Panel(plot_area(width, 276, 116), @ship, -1.15 * most.shear, 1.15 * most.shear)
+  bending = Panel(plot_area(width, 420, 116), @ship, -1.15 * most.bending, 1.15 * most.bending)
 
   drawing.add(weights.weights(@study, @lightship, condition))
   match condition.outcome {

@@ -17,6 +17,13 @@
   .zero { stroke: #1d2b36; stroke-opacity: .5 }
   .lightship { fill: #b9bec2 }
   .cargo { fill: #ecc07c }
+  .empty { fill: #fff }
+  .sea { fill: #cfe3f3 }
+  .submerged { fill: #1f6cb0; fill-opacity: .2; pointer-events: none }
+  .hull { fill: #b9bec2 }
+  .hold { stroke: #b9bec2 }
+  .changed { stroke: #7a4a00; stroke-width: 1.5 }
+  .cargo.changed { fill: #f0a030 }
   .buoyancy { fill: #2f7fc1; fill-opacity: .1; stroke: #1f6cb0; stroke-width: 2 }
   .forbidden { fill: #fbe7e4 }
   .allowed { fill: #fff }
