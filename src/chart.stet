@@ -102,7 +102,7 @@ fn legend(y: F64) -> Html {
     x += 44 + svg.text_width(label, 12)
   }
 
-  note = "The stern is at the left. All steps share their scales, and the worst is outlined."
+  note = "The stern is at the left. Solved steps share their scales, and the worst is outlined."
   drawing.add(svg.text("quiet end", page_width - margin, y, note))
   drawing
 }
@@ -124,7 +124,8 @@ fn Sheet.card(self, index: Size, width: F64, is_worst: Bool) -> Html {
 
   // The room above the largest value keeps a curve off the panel's edge.
   most = @extents
-  weights = Panel(plot_area(width, 152, 96), @ship, 0, 1.05 * most.per_metre)
+  heaviest = max(most.per_metre, panels.peak_per_metre(@study.cuts, condition.weight))
+  weights = Panel(plot_area(width, 152, 96), @ship, 0, 1.05 * heaviest)
   shear = Panel(plot_area(width, 276, 116), @ship, -1.15 * most.shear, 1.15 * most.shear)
   bending = Panel(plot_area(width, 420, 116), @ship, -1.15 * most.bending, 1.15 * most.bending)
 

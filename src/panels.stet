@@ -7,7 +7,8 @@ import ./svg { Point, Rect, Scale }
 import ./units { Position, Tonnes }
 import ./wording
 
-// The largest values of the whole plan. Every step is drawn to them, so that steps compare by eye.
+// The largest values of the solved steps, which are all drawn to them so that they compare by eye.
+// An unsolved step is left out, since one mistyped weight would flatten every other step's plot.
 pub data Extents { per_metre: F64, shear: F64, bending: F64 }
 
 pub fn Extents.of(study: Study) -> Extents {
@@ -18,20 +19,18 @@ pub fn Extents.of(study: Study) -> Extents {
   }
 
   for condition in study.conditions {
-    for value in per_metre(study.cuts, condition.weight) {
-      most.per_metre = max(most.per_metre, value)
-    }
-
     :solved(solution) = condition.outcome else continue
-    for value in per_metre(study.cuts, solution.afloat.buoyancy) {
-      most.per_metre = max(most.per_metre, value)
-    }
-
+    most.per_metre = max(most.per_metre, peak_per_metre(study.cuts, condition.weight))
+    most.per_metre = max(most.per_metre, peak_per_metre(study.cuts, solution.afloat.buoyancy))
     for value in solution.curves.shear { most.shear = max(most.shear, F64(value).abs()) }
     for value in solution.curves.bending { most.bending = max(most.bending, F64(value).abs()) }
   }
 
   most
+}
+
+pub fn peak_per_metre(cuts: [Position], masses: [Tonnes]) -> F64 {
+  per_metre(cuts, masses).max() else panic("a hull has at least one strip")
 }
 
 fn per_metre(cuts: [Position], masses: [Tonnes]) -> List<F64> {

@@ -39,3 +39,8 @@ test "the scales take in a curve that's beyond its limit" {
   (results, _) = middle_loaded(10_000)
   expect Extents.of(results) == Extents { per_metre: 220, shear: 2500, bending: 62_500 }
 }
+
+test "an unsolved step doesn't stretch the scales" {
+  loading = plan.parse_plan(plan_json(["", `"Aft": 90000`]), barge().holds)
+  expect Extents.of(study.study_plan(barge(), loading)).per_metre == 20
+}
