@@ -88,7 +88,7 @@ fn headline(title: Str, study: Study) -> Html {
 fn legend(y: F64) -> Html {
   keys = [
     ("lightship", "Empty ship"),
-    ("cargo", "Cargo"),
+    ("cargo", "Cargo and tanks"),
     ("cargo changed", "Changed in this step"),
     ("buoyancy", "Buoyancy"),
     ("shear", "Shear"),
@@ -156,7 +156,7 @@ fn plot_area(card_width: F64, top: F64, height: F64) -> Rect {
 }
 
 fn card_heading(index: Size, condition: Condition, width: F64) -> Html {
-  var facts = "Cargo {wording.exact(total_mass(condition.step.cargo))} t", standing = "UNSOLVED"
+  var facts = "{wording.exact(total_mass(condition.step.cargo))} t aboard", standing = "UNSOLVED"
   if condition.outcome is :solved(solution) {
     waterline = solution.afloat.waterline
     facts.add(" · draught {wording.draught(waterline.aft)} m aft,")

@@ -12,11 +12,11 @@ test "reports each step and the worst point" with scenarios {
     stdout = """
       Box barge: Middle first
 
-      Step                   Cargo t  Aft m  Fore m  Shear  at m  Bending  at m
-         1  Empty                  0   0.98    0.98   0.0%   0.0     0.0%   0.0
-         2  Fill the middle    6,000   3.90    3.90  75.0%  25.0    93.8%  50.0  sagging
-         3  Fill aft           8,000   7.07    2.68  57.9%  75.0    63.0%  53.0  sagging
-         4  Fill forward      10,000   5.85    5.85  25.0%  25.0    31.3%  50.0  sagging
+      Step                   Aboard t  Aft m  Fore m  Shear  at m  Bending  at m
+         1  Empty                   0   0.98    0.98   0.0%   0.0     0.0%   0.0
+         2  Fill the middle     6,000   3.90    3.90  75.0%  25.0    93.8%  50.0  sagging
+         3  Fill aft            8,000   7.07    2.68  57.9%  75.0    63.0%  53.0  sagging
+         4  Fill forward       10,000   5.85    5.85  25.0%  25.0    31.3%  50.0  sagging
 
       Worst step: 2, Fill the middle.
       Worst point: sagging of 37,500 t·m at 50.0 m is 93.8% of the limit there, 40,000 t·m.
@@ -34,13 +34,13 @@ test "a step that's over a limit or unsolved is reported, and exits with 1" with
     stdout = """
       Box barge: Trial
 
-      Step        Cargo t  Aft m  Fore m  Shear  at m  Bending  at m
-         1  Load  6,400.1   4.20    4.20  80.1%  25.0   100.1%  50.0  sagging  OVER LIMIT
-         2  Load    6,000      -       -      -     -        -     -           UNSOLVED
-         3  Load   19,000      -       -      -     -        -     -           UNSOLVED
+      Step        Aboard t  Aft m  Fore m  Shear  at m  Bending  at m
+         1  Load   6,400.1   4.20    4.20  80.1%  25.0   100.1%  50.0  sagging  OVER LIMIT
+         2  Load     6,000      -       -      -     -        -     -           UNSOLVED
+         3  Load    19,000      -       -      -     -        -     -           UNSOLVED
 
       Step 2 is unsolved: the stern would sink below the table's last draught, 10 m.
-      Step 3 is unsolved: the hull carries only 20,000 t at the table's last draught, 10 m.
+      Step 3 is unsolved: ship and load outweigh the 20,000 t displaced at the table's last draught, 10 m.
       Worst solved step: 1, Load.
       Worst point: sagging of 40,001 t·m at 50.0 m is 100.1% of the limit there, 40,000 t·m.
       In each solved step, shear and bending return to zero at both ends within 0.01 t and 1 t·m.
@@ -58,8 +58,8 @@ test "a plan with no solved step has no worst point" with scenarios {
     stdout = """
       Box barge: Trial
 
-      Step        Cargo t  Aft m  Fore m  Shear  at m  Bending  at m
-         1  Load        0      -       -      -     -        -     -    UNSOLVED
+      Step        Aboard t  Aft m  Fore m  Shear  at m  Bending  at m
+         1  Load         0      -       -      -     -        -     -    UNSOLVED
 
       Step 1 is unsolved: no tilt was found to balance it, leaving 0 t and 6.875 t·m at the bow.
       In each solved step, shear and bending return to zero at both ends within 0.01 t and 1 t·m.

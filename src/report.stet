@@ -9,7 +9,7 @@ import ./wording { exact, percent, position }
 table Column | heading: Str | align: Align {
   number     | "Step"       | :right
   step_name  | ""           | :left
-  cargo      | "Cargo t"    | :right
+  cargo      | "Aboard t"   | :right
   aft        | "Aft m"      | :right
   fore       | "Fore m"     | :right
   shear      | "Shear"      | :right

@@ -35,7 +35,8 @@ pub fn describe_strain(strain: Strain) -> Text {
 pub fn describe_unsolved(reason: Unsolved, ship: Ship) -> Text {
   deepest = "the table's last draught, {exact(ship.deepest_draught())} m"
   match reason {
-    :cannot_float(:too_heavy(capacity)) => "the hull carries only {exact(capacity)} t at {deepest}"
+    :cannot_float(:too_heavy(capacity)) =>
+      "ship and load outweigh the {exact(capacity)} t displaced at {deepest}"
     :cannot_float(:off_the_table(end)) => "the {end.name} would sink below {deepest}"
     :unbalanced(residue) =>
       "no tilt was found to balance it, leaving {describe_residue(residue)} at the bow"
