@@ -1,0 +1,93 @@
+#!/usr/bin/env python3
+"""Runs the built program, $PROGRAM, on a very large input and on ships at the ends of its ranges."""
+import json
+import os
+import random
+import subprocess
+from xml.etree import ElementTree
+
+SVG = "{http://www.w3.org/2000/svg}"
+
+
+def study(ship, plan):
+    """Returns the report, after checking that the exit code and the chart agree with it."""
+    for name, value in [("ship.json", ship), ("plan.json", plan)]:
+        with open(name, "w") as file:
+            json.dump(value, file)
+    command = [os.environ["PROGRAM"], "ship.json", "plan.json", "--svg", "chart.svg"]
+    run = subprocess.run(command, capture_output=True, encoding="utf-8", timeout=120)
+    assert run.stderr == "", (run.stderr, ship, plan)
+    fails = "OVER LIMIT" in run.stdout or "UNSOLVED" in run.stdout
+    assert run.returncode == int(fails), (run.returncode, ship, plan)
+
+    chart = ElementTree.parse("chart.svg")
+    cards = [rect for rect in chart.iter(SVG + "rect") if rect.get("class").startswith("card")]
+    assert len(cards) == len(plan["steps"])
+    words = " ".join(text.text for text in chart.iter(SVG + "text"))
+    for line in run.stdout.splitlines():
+        assert not line.startswith("Worst") or line in words, line
+    with open("chart.svg", encoding="utf-8") as file:
+        source = file.read()
+    assert "NaN" not in source and "Infinity" not in source, (ship, plan)
+    return run.stdout
+
+
+def large_ship():
+    """A ship of 400 m, with 400 sections, 100 draughts, 1,000 weights, 100 holds and 200 steps."""
+    rng = random.Random(1)
+    draughts = [i / 4 for i in range(101)]
+    starts = [rng.randrange(380_000) for _ in range(1000)]
+    ship = {
+        "name": "Large",
+        "draughts": draughts,
+        "sections": [
+            {"x": x, "areas": [60 * draught * (1 - (x / 200 - 1) ** 6) for draught in draughts]}
+            for x in range(401)
+        ],
+        "lightship": [
+            {"name": "Steel", "from": start / 1000, "to": (start + 20_000) / 1000, "tonnes": 50.001}
+            for start in starts
+        ],
+        "holds": [{"name": f"{i}", "from": 50 + 3 * i, "to": 53 + 3 * i} for i in range(100)],
+        "limits": [{"x": x, "shear": 10**5, "hogging": 10**7, "sagging": 10**7} for x in (0, 400)],
+    }
+    steps = [
+        {"name": "Load", "manifest": {f"{i}": rng.randrange(3_000_000) / 1000 for i in range(100)}}
+        for _ in range(200)
+    ]
+    assert "Every step is within the limits." in study(ship, {"name": "Long", "steps": steps})
+
+
+def odd_ship(rng):
+    stern, bow = sorted(rng.sample([-2000, -0.001, 0, 0.001, 0.004, 100, 2000], 2))
+    places = [stern, bow] + [round(rng.uniform(stern, bow), 3) for _ in range(2)]
+    masses = [0.001, 1, 5000, 10_000_000]
+    draughts = [0] + sorted(rng.sample([0.001, 1, 20, 2000], 2))
+
+    def span(name):
+        start, end = sorted(rng.sample(sorted(set(places)), 2))
+        return {"name": name, "from": start, "to": end}
+
+    def limit():
+        return rng.choice([0.001, 1000, 900_000_000_000])
+
+    ship = {
+        "name": "Odd",
+        "draughts": draughts,
+        "sections": [
+            {"x": x, "areas": [0] + sorted(rng.choices([0, 1e-9, 1, 500, 1_000_000], k=2))}
+            for x in sorted(set(places))
+        ],
+        "lightship": [{**span("Hull"), "tonnes": rng.choice(masses)}],
+        "holds": [span("Hold")],
+        "limits": [
+            {"x": x, "shear": limit(), "hogging": limit(), "sagging": limit()} for x in (stern, bow)
+        ],
+    }
+    steps = [{"name": "Load", "manifest": {"Hold": mass}} for mass in [0, rng.choice(masses)]]
+    study(ship, {"name": "Odd", "water_density": rng.choice([1e-9, 1, 2]), "steps": steps})
+
+
+large_ship()
+for seed in range(200):
+    odd_ship(random.Random(seed))
