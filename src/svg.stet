@@ -40,8 +40,10 @@ pub fn rect(style: Str, area: Rect) -> Html {
 }
 
 pub fn line(style: Str, points: [Point]) -> Html {
-  pairs = points.map(point => "{px(point.x)},{px(point.y)}").join(" ")
-  "<polyline class='{style}' points='{pairs}'/>\n"
+  var pairs = points.map(point => "{px(point.x)},{px(point.y)}")
+  pairs.dedup()  // Many strips may fall in one pixel.
+  path = pairs.join(" ")
+  "<polyline class='{style}' points='{path}'/>\n"
 }
 
 pub fn dot(style: Str, x: F64, y: F64) -> Html {
