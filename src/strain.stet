@@ -85,6 +85,8 @@ fn bending_strain(limit: Limit, bending: TonneMetres) -> Strain {
 // Reads the limits at x off the straight line between the rows on either side.
 pub fn limit_at(limits: Limits, x: Position) -> Limit {
   require limits[0].x <= x <= limits[limits.size - 1].x
+  claim result.x == x
+  claim any i in 1..limits.size { is_between(result, limits[i - 1], limits[i]) }
 
   next = max(limits.partition_point(limit => limit.x < x), 1)
   aft = limits[next - 1]
@@ -99,10 +101,23 @@ pub fn limit_at(limits: Limits, x: Position) -> Limit {
   }
 }
 
+spec fn is_between(limit: Limit, aft: Limit, fore: Limit) -> Bool {
+  part = (limit.x - aft.x).units
+  whole = (fore.x - aft.x).units
+  0 <= part <= whole
+    and is_on_line(limit.shear.units, aft.shear.units, fore.shear.units, part, whole)
+    and is_on_line(limit.hogging.units, aft.hogging.units, fore.hogging.units, part, whole)
+    and is_on_line(limit.sagging.units, aft.sagging.units, fore.sagging.units, part, whole)
+}
+
+spec fn is_on_line(value: Int, from: Int, to: Int, part: Int, whole: Int) -> Bool {
+  value * whole <= from * whole + (to - from) * part < (value + 1) * whole
+}
+
 // This rounds down, which is the safe side for a limit.
 fn interpolate(from: Int, to: Int, part: Int, whole: Int) -> Int {
   require from > 0 and to > 0 and 0 <= part <= whole and whole > 0
-  claim result * whole <= from * whole + (to - from) * part < (result + 1) * whole
+  claim is_on_line(result, from, to, part, whole)
 
   Int((i128(from) * (whole - part) + i128(to) * part) / whole)
 }

@@ -36,6 +36,15 @@ pub fn study_plan(ship: Ship, plan: Plan) -> Study {
     }
   }
 
+  // A step's worst points come from its own curves, and from the limits at the same cuts.
+  claim result.limits == result.cuts.map(cut => strain.limit_at(ship.limits, cut))
+  claim every condition in result.conditions {
+    if condition.outcome is :solved(solution) {
+      solution.worst_shear == strain.worst_shear(result.limits, solution.curves.shear)
+        and solution.worst_bending == strain.worst_bending(result.limits, solution.curves.bending)
+    }
+  }
+
   // A plan is safe just when every step is solved and no point of any is over a limit.
   claim result.is_safe() == every condition in result.conditions {
     condition.outcome is :solved(solution) and is_within(solution.curves, result.limits)
