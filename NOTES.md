@@ -16,3 +16,19 @@
 5. A plan is never called safe if a step is over a limit or unsolved, however small the excess.
 6. The ship is never floated on sections that the table doesn't give.
 7. The chart shows every step, and marks the same worst point as the printed report.
+
+## Other rules
+- A load that equals its limit is within it. Percentages are rounded up, and limits between rows down.
+- Of equal shares, the worst is the earliest step, then shear before bending, then the furthest aft.
+- Shear is positive where there's more weight than buoyancy aft. One limit holds in both directions.
+- Draughts are given at the first and last sections. A negative one means that end is out of the water.
+- The search for the tilt stops at 45 degrees, so a step that needs more is unsolved.
+- Lengths and weights have at most three decimal places. More is refused, and never rounded.
+- So that the arithmetic is exact, positions are within 2,000 m of the origin, draughts are at most
+  2,000 m, areas at most 1,000,000 m², and the empty ship and each manifest at most 10,000,000 t.
+  Water is at most 2 t/m³.
+- A hold has no capacity, so overfilling one isn't noticed.
+- An unknown field, an unknown hold, or a hold that's named twice is refused.
+- The chart is saved even if the plan fails, and never over one of the inputs.
+- In the chart's side view, the table's last draught stands in for the deck, and a hold that overlaps
+  an earlier one in the file is drawn below it.
