@@ -36,9 +36,7 @@ pub fn spread(blocks: [Block], cuts: Cuts) -> List<Tonnes> {
   require blocks.all(block => cuts[0] <= block.from and block.to <= cuts[cuts.size - 1])
   claim result.size == cuts.size - 1
   claim result.sum() == blocks.sum(block => block.tonnes)
-  claim every i, cut in cuts {
-    result[..i].sum() == blocks.sum(block => weight_aft_of(block, cut))
-  }
+  claim lies_evenly(result, blocks, cuts)
 
   // No strip weighs less than nothing, and no weight strays outside its block.
   claim every weight in result { weight >= 0 }
@@ -48,6 +46,13 @@ pub fn spread(blocks: [Block], cuts: Cuts) -> List<Tonnes> {
 
   totals = cuts.map(cut => blocks.sum(block => weight_aft_of(block, cut)))
   List.filled_by(cuts.size - 1, i => totals[i + 1] - totals[i])
+}
+
+// The strips aft of each cut carry just the part of each block that's aft of it.
+pub spec fn lies_evenly(weights: [Tonnes], blocks: [Block], cuts: Cuts) -> Bool {
+  weights.size == cuts.size - 1 and every i, cut in cuts {
+    weights[..i].sum() == blocks.sum(block => weight_aft_of(block, cut))
+  }
 }
 
 fn weight_aft_of(block: Block, x: Position) -> Tonnes {

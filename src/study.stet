@@ -36,6 +36,19 @@ pub fn study_plan(ship: Ship, plan: Plan) -> Study {
     }
   }
 
+  // Each step's own cargo is what's spread, and the ship floats on sections that the table gives.
+  claim every i, condition in result.conditions {
+    condition.step == plan.steps[i]
+      and strips.lies_evenly(condition.weight, ship.lightship + plan.steps[i].cargo, result.cuts)
+  }
+
+  claim every condition in result.conditions {
+    if condition.outcome is :solved(solution) {
+      max(solution.afloat.waterline.aft, solution.afloat.waterline.fore)
+        <= ship.draughts[ship.draughts.size - 1]
+    }
+  }
+
   // A step's worst points come from its own curves, and from the limits at the same cuts.
   claim result.limits == result.cuts.map(cut => strain.limit_at(ship.limits, cut))
   claim every condition in result.conditions {
