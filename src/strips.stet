@@ -11,22 +11,66 @@ pub type Cuts = List<Position> where it.size >= 2 and every i in 1..it.size { it
 // Cuts wherever anything in the ship's file begins, ends or bends, since shear peaks at such
 // places, and evenly between them.
 pub fn cut_hull(ship: Ship) -> Cuts {
+  claim follows_ship(result, ship)
+
+  subdivide(landmarks(ship), ship.length().units.ceil_div(strips_per_length))
+}
+
+fn landmarks(ship: Ship) -> Cuts {
+  claim has_landmarks(result, ship)
+
   var marks: List<Position> = ship.sections.map(section => section.x)
   for limit in ship.limits { marks.push(limit.x) }
   for block in ship.lightship { marks.extend([block.from, block.to]) }
   for hold in ship.holds { marks.extend([hold.from, hold.to]) }
   marks.sort()
   marks.dedup()
+  marks
+}
 
-  longest = ship.length().units.ceil_div(strips_per_length)
+// Adds cuts evenly between the marks, so that no strip is longer than `longest` millimetres.
+fn subdivide(marks: Cuts, longest: Int) -> Cuts {
+  require longest > 0
+  claim every mark in marks { result.has(mark) }
+  claim every i in 1..result.size { result[i].units - result[i - 1].units <= longest }
+
   var cuts: List<Position> = [marks[0]]
   for i in 1..marks.size {
+    invariant cuts.size > 0 and cuts[cuts.size - 1] == marks[i - 1]
+    invariant every j in 0..i { cuts.has(marks[j]) }
+    invariant every j in 1..cuts.size { cuts[j].units - cuts[j - 1].units <= longest }
+
     gap = (marks[i] - marks[i - 1]).units
     pieces = gap.ceil_div(longest)
-    for piece in 1..=pieces { cuts.push(marks[i - 1] + Metres.units(gap * piece / pieces)) }
+    for piece in 0..pieces {
+      invariant cuts.size > 0
+        and cuts[cuts.size - 1].units == marks[i - 1].units + gap * piece / pieces
+      invariant every j in 0..i { cuts.has(marks[j]) }
+      invariant every j in 1..cuts.size { cuts[j].units - cuts[j - 1].units <= longest }
+
+      prove gap <= longest * pieces
+      prove gap * (piece + 1) / pieces - gap * piece / pieces <= longest
+      cuts.push(marks[i - 1] + Metres.units(gap * (piece + 1) / pieces))
+    }
   }
 
   cuts
+}
+
+// No landmark is inside a strip, and no strip is longer than a 400th of the hull, rounded up to a
+// millimetre.
+pub spec fn follows_ship(cuts: Cuts, ship: Ship) -> Bool {
+  length = ship.sections[ship.sections.size - 1].x.units - ship.sections[0].x.units
+  has_landmarks(cuts, ship)
+    and every i in 1..cuts.size { 400 * (cuts[i].units - cuts[i - 1].units - 1) < length }
+}
+
+// There's a cut at every section, at every row of limits, and at both ends of each weight and hold.
+spec fn has_landmarks(cuts: Cuts, ship: Ship) -> Bool {
+  ship.sections.all(section => cuts.has(section.x))
+    and ship.limits.all(row => cuts.has(row.x))
+    and ship.lightship.all(block => cuts.has(block.from) and cuts.has(block.to))
+    and ship.holds.all(hold => cuts.has(hold.from) and cuts.has(hold.to))
 }
 
 // Returns the weight on each strip.

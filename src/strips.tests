@@ -12,6 +12,11 @@ test "there's a cut at a bulkhead that falls between the even ones" {
   for i in 1..cuts.size { expect cuts[i] - cuts[i - 1] <= 0.25 }
 }
 
+test "a hull that's shorter than 400 mm is cut at every millimetre" {
+  short = barge_json.replace("100", "0.004").replace("25", "0.001").replace("75", "0.003")
+  expect cut_hull(ship.parse_ship(short)) == [0, 0.001, 0.002, 0.003, 0.004]
+}
+
 test "a weight that doesn't divide evenly loses nothing" {
   blocks = [Block { name: "Ore", from: 1, to: 4, tonnes: 1 }]
   expect spread(blocks, [0, 1, 2, 3, 4, 5]) == [0, 0.333, 0.333, 0.334, 0]

@@ -22,6 +22,7 @@ pub data Solution { afloat: Afloat, curves: Curves, worst_shear: Strain, worst_b
 pub data Closest { index: Size, strain: Strain }
 
 pub fn study_plan(ship: Ship, plan: Plan) -> Study {
+  claim strips.follows_ship(result.cuts, ship)
   claim result.conditions.size == plan.steps.size
   claim every i, condition in result.conditions {
     condition.weight.sum()

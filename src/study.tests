@@ -1,4 +1,5 @@
 import ./samples { barge, barge_json, bulker_json, bulker_plan_json, plan_json }
+import ./ship { Block }
 
 fn study_of(ship: Ship, manifests: [Str]) -> Study {
   study_plan(ship, plan.parse_plan(plan_json(manifests), ship.holds))
@@ -33,6 +34,31 @@ test "an unsolved step makes the plan unsafe, and the others are still studied" 
 test "a weight that no tilt can balance is unsolved" {
   ship = ship.parse_ship(barge_json.replace(`100, "tonnes": 2000`, `1, "tonnes": 40`))
   expect study_of(ship, [""]).conditions[0].outcome is :unsolved(:unbalanced(_))
+}
+
+// The shear at the notch is 60 t/m over 10.123 m, or 607.38 t.
+test "a weak spot that falls between the even cuts is found" {
+  var notched = barge()
+  full = notched.limits[0]
+  notched.limits = [
+    full,
+    Limit { ..full, x: 10.1 },
+    Limit { ..full, x: 10.123, shear: 600 },
+    Limit { ..full, x: 10.2 },
+    Limit { ..full, x: 100 },
+  ]
+  study = study_of(notched, [`"Middle": 6000`])
+  expect not study.is_safe()
+  expect study.closest()?.strain
+    == Strain { kind: :shear, x: 10.123, load: 607_380, limit: 600_000 }
+}
+
+// The engine adds 30 t/m of buoyancy, so the shear at its ends is that over 49.9 m, or 1,497 t.
+test "shear peaks at the end of one of the empty ship's weights, between the even cuts" {
+  var heavy = barge()
+  heavy.lightship.push(Block { name: "Engine", from: 49.9, to: 50.1, tonnes: 3000 })
+  :solved(solution) = study_of(heavy, [""]).conditions[0].outcome else panic("the barge floats")
+  expect solution.worst_shear == Strain { kind: :shear, x: 49.9, load: 1_497_000, limit: 2_000_000 }
 }
 
 type Load = Int where 0 <= it <= 3000
