@@ -46,10 +46,15 @@ pub fn find_worst(strains: [Strain]) -> Size {
   worst
 }
 
-// `limits` and `shear` have a value for each cut.
+// `limits` and `shear` have a value for each cut. Of equal shares, it takes the furthest aft.
 pub fn worst_shear(limits: [Limit], shear: [Tonnes]) -> Strain {
   require limits.size == shear.size and shear.size > 0
-  claim any i in 0..shear.size { result == shear_strain(limits[i], shear[i]) }
+  claim any i in 0..shear.size {
+    result == shear_strain(limits[i], shear[i]) and every aft in 0..i {
+      not is_no_worse(result, shear_strain(limits[aft], shear[aft]))
+    }
+  }
+
   claim every i in 0..shear.size { is_no_worse(shear_strain(limits[i], shear[i]), result) }
   claim (not result.is_over_limit())
     == every i in 0..shear.size { -limits[i].shear <= shear[i] <= limits[i].shear }
@@ -58,10 +63,15 @@ pub fn worst_shear(limits: [Limit], shear: [Tonnes]) -> Strain {
   strains[find_worst(strains)]
 }
 
-// `limits` and `bending` have a value for each cut.
+// `limits` and `bending` have a value for each cut. Of equal shares, it takes the furthest aft.
 pub fn worst_bending(limits: [Limit], bending: [TonneMetres]) -> Strain {
   require limits.size == bending.size and bending.size > 0
-  claim any i in 0..bending.size { result == bending_strain(limits[i], bending[i]) }
+  claim any i in 0..bending.size {
+    result == bending_strain(limits[i], bending[i]) and every aft in 0..i {
+      not is_no_worse(result, bending_strain(limits[aft], bending[aft]))
+    }
+  }
+
   claim every i in 0..bending.size { is_no_worse(bending_strain(limits[i], bending[i]), result) }
   claim (not result.is_over_limit())
     == every i in 0..bending.size { -limits[i].sagging <= bending[i] <= limits[i].hogging }

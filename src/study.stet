@@ -101,6 +101,9 @@ pub fn Solution.worst(self) -> Strain {
   claim result == @worst_shear or result == @worst_bending
   claim is_no_worse(@worst_shear, result) and is_no_worse(@worst_bending, result)
 
+  // Of equal shares, shear comes before bending.
+  claim if is_no_worse(@worst_bending, @worst_shear) { result == @worst_shear }
+
   both = [@worst_shear, @worst_bending]
   both[find_worst(both)]
 }
@@ -131,8 +134,23 @@ pub fn Study.closest(self) -> Closest? {
     }
   }
 
+  // Of equal shares, it's the earliest step's.
+  claim if result is some(closest) {
+    every index, condition in @conditions {
+      if index < closest.index and condition.outcome is :solved(solution) {
+        not is_no_worse(closest.strain, solution.worst())
+      }
+    }
+  }
+
   var candidates = List<Closest>()
   for index, condition in @conditions {
+    // The candidates stay in the order of their steps, which is what settles a tie.
+    invariant every k in 0..candidates.size { candidates[k].index < index }
+    invariant every k in 0..candidates.size {
+      every j in 0..k { candidates[j].index < candidates[k].index }
+    }
+
     if condition.outcome is :solved(solution) {
       candidates.push(Closest { index, strain: solution.worst() })
     }

@@ -18,6 +18,18 @@ test "the closest step needn't be the heaviest or the last" {
   }
 }
 
+// These limits make the shear at both bulkheads and the bending amidships all 75%.
+test "of equal shares, the worst is the earliest step, then shear, then the furthest aft" {
+  even = ship.parse_ship(barge_json.replace("40000", "50000"))
+  study = study_of(even, [`"Middle": 19000`, "", `"Middle": 6000`, `"Middle": 6000`])
+  :solved(solution) = study.conditions[2].outcome else panic("the barge floats")
+  expect 4 * solution.worst_bending.load == 3 * solution.worst_bending.limit
+  expect study.closest() == Closest {
+    index: 2,
+    strain: Strain { kind: :shear, x: 25, load: 1_500_000, limit: 2_000_000 },
+  }
+}
+
 test "a step that's just over a limit makes the plan unsafe" {
   study = study_of(barge(), [`"Middle": 6400`, `"Middle": 6400.1`])
   expect study.verdicts() == [:within_limits, :over_limit]
