@@ -1,8 +1,8 @@
-import ./samples { barge, barge_plan_json, plan_json }
+import ./samples { barge, barge_from, barge_plan_json, other_sterns, plan_json }
 
-fn chart_of(plan_json: Str) -> Text {
-  loading = plan.parse_plan(plan_json, barge().holds)
-  chart(barge(), loading, study.study_plan(barge(), loading))
+fn chart_of(plan_json: Str, vessel: Ship = barge()) -> Text {
+  loading = plan.parse_plan(plan_json, vessel.holds)
+  chart(vessel, loading, study.study_plan(vessel, loading))
 }
 
 // Returns each card's source, starting with its style.
@@ -29,6 +29,18 @@ test "an unsolved step shows its weight and the reason, and no curves" {
   expect drawing.contains("UNSOLVED") and drawing.contains("the stern would sink")
   expect drawing.contains("<polyline class='cargo'") and not drawing.contains("class='curve")
   expect not drawing.contains("card worst")
+}
+
+// All that's drawn, apart from the words and the grid, which follow the positions.
+fn shapes(drawing: Str) -> List<Text> {
+  drawing.lines()
+    .filter(line => not line.contains("<text") and not line.contains("class='grid'"))
+    .map(line => Text(line))
+}
+
+test "the picture doesn't depend on the origin" {
+  steps = plan_json([`"Aft": 2000, "Middle": 6000`])
+  expect shapes(chart_of(steps, barge_from(each(other_sterns)))) == shapes(chart_of(steps))
 }
 
 test "a name can't add markup" {

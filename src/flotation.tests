@@ -1,4 +1,4 @@
-import ./samples { barge, barge_json }
+import ./samples { barge, barge_from, barge_json, other_sterns }
 import ./ship { Block }
 import ./units { Mass }
 
@@ -20,6 +20,16 @@ test "an even load floats a box level, and higher in salt water" {
 test "a box tilts toward its cargo, as far as the textbook says" {
   expect float_with(barge(), 0, 25, 1000).waterline == Waterline { aft: 2.625, fore: 0.375 }
   expect float_with(barge(), 75, 100, 1000).waterline == Waterline { aft: 0.375, fore: 2.625 }
+}
+
+test "the draughts don't depend on the origin" {
+  stern = each(other_sterns)
+  moved = barge_from(stern)
+  expect float_with(moved, stern, stern + 25, 1000).waterline
+    == Waterline { aft: 2.625, fore: 0.375 }
+  expect float_with(moved, stern, stern + 25, 4000).waterline == Waterline { aft: 8, fore: -2.667 }
+  expect float_with(moved, stern, stern + 25, 6000) fails CannotFloat.off_the_table(:stern)
+  expect float_with(moved, stern + 75, stern + 100, 6000) fails CannotFloat.off_the_table(:bow)
 }
 
 // The centre of weight is 25 m from the stern, so the hull floats on a wedge that's 75 m long.

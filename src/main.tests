@@ -1,6 +1,7 @@
 // These tests run the real main on a simulated machine.
+import json
 import server/scenarios { CommandResult, read_file, run_command, start_command, write_file }
-import ./samples { barge_json, barge_plan_json, plan_json }
+import ./samples { barge_from, barge_json, barge_plan_json, plan_json }
 
 fn with_tool(scene: fn()) {
   files = [("ship", barge_json.bytes), ("plan", barge_plan_json.bytes)]
@@ -20,6 +21,28 @@ test "reports each step and the worst point" with scenarios {
 
       Worst step: 2, Fill the middle.
       Worst point: sagging of 37,500 t·m at 50.0 m is 93.8% of the limit there, 40,000 t·m.
+      In each solved step, shear and bending return to zero at both ends within 0.01 t and 1 t·m.
+      Every step is within the limits.
+
+      """
+    expect run_command("ship plan") == CommandResult { stdout }
+  })
+}
+
+test "with the origin amidships, only the positions change" with scenarios {
+  with_tool(() => {
+    write_file("ship", json.encode(barge_from(-50)))
+    stdout = """
+      Box barge: Middle first
+
+      Step                   Aboard t  Aft m  Fore m  Shear   at m  Bending   at m
+         1  Empty                   0   0.98    0.98   0.0%  -50.0     0.0%  -50.0
+         2  Fill the middle     6,000   3.90    3.90  75.0%  -25.0    93.8%    0.0  sagging
+         3  Fill aft            8,000   7.07    2.68  57.9%   25.0    63.0%    3.0  sagging
+         4  Fill forward       10,000   5.85    5.85  25.0%  -25.0    31.3%    0.0  sagging
+
+      Worst step: 2, Fill the middle.
+      Worst point: sagging of 37,500 t·m at 0.0 m is 93.8% of the limit there, 40,000 t·m.
       In each solved step, shear and bending return to zero at both ends within 0.01 t and 1 t·m.
       Every step is within the limits.
 

@@ -1,10 +1,35 @@
 // Inputs that several modules' tests share.
 import ./ship { Ship }
+import ./units { Position }
 
 // A box 100 m long, 20 m wide and 10 m deep, whose answers can be worked out by hand.
 pub const barge_json: Str = embed "../examples/barge.json"
 
 pub fn barge() -> Ship { ship.parse_ship(barge_json) }
+
+// The same barge, measured from another origin.
+pub fn barge_from(stern: Position) -> Ship {
+  base = barge()
+  Ship {
+    ..base,
+    sections: base.sections.map(section => ship.Section { ..section, x: stern + section.x }),
+    lightship: base.lightship.map(block => ship.Block {
+      ..block,
+      from: stern + block.from,
+      to: stern + block.to,
+    }),
+    holds: base.holds.map(hold => ship.Hold {
+      ..hold,
+      from: stern + hold.from,
+      to: stern + hold.to,
+    }),
+    limits: base.limits.map(limit => ship.Limit { ..limit, x: stern + limit.x }),
+  }
+}
+
+// These put the origin at the bow, amidships, as far off as it may be, and at an odd distance.
+// Each is exact as a float, so that a point on half a tenth of a pixel always rounds the same way.
+pub const other_sterns: List<Position> = [-100, -50, -2000, 1900, 12.375]
 
 pub const barge_plan_json: Str = embed "../examples/barge-plan.json"
 
