@@ -1,4 +1,5 @@
 // Works through every step of a plan, and says which comes closest to the ship's limits.
+import ./displacement { matches_table }
 import ./flotation { Afloat, CannotFloat, Hull }
 import ./girder { Curves, Residue }
 import ./plan { Plan, Step }
@@ -46,7 +47,8 @@ pub fn study_plan(ship: Ship, plan: Plan) -> Study {
   claim every condition in result.conditions {
     if condition.outcome is :solved(solution) {
       max(solution.afloat.waterline.aft, solution.afloat.waterline.fore)
-        <= ship.draughts[ship.draughts.size - 1]
+          <= ship.draughts[ship.draughts.size - 1]
+        and matches_table(solution.afloat, ship, result.cuts, plan.water_density)
     }
   }
 
@@ -71,7 +73,13 @@ pub fn study_plan(ship: Ship, plan: Plan) -> Study {
   var conditions = List<Condition>()
   for step in plan.steps {
     weight = strips.spread(copy ship.lightship + step.cargo, cuts)
-    conditions.push(Condition { step, weight, outcome: solve(hull, cuts, limits, weight) })
+    outcome = solve(hull, cuts, limits, weight)
+    if outcome is :solved(solution)
+        and not matches_table(solution.afloat, ship, cuts, plan.water_density) {
+      panic("the buoyancy that was found isn't what the table gives at its draughts")
+    }
+
+    conditions.push(Condition { step, weight, outcome })
   }
 
   Study { cuts, limits, conditions }
