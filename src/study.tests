@@ -1,5 +1,6 @@
 import ./samples { barge, barge_json, bulker_json, bulker_plan_json, plan_json }
-import ./ship { Block }
+import ./ship { Block, Hold, Section }
+import ./units { Metres, Position }
 
 fn study_of(ship: Ship, manifests: [Str]) -> Study {
   study_plan(ship, plan.parse_plan(plan_json(manifests), ship.holds))
@@ -161,5 +162,85 @@ test "a shaped hull matches a plain integration of its table" {
 
     expect shear.abs() < 3 and bending.abs() < 270
     expect (worst_share - F64(solution.worst().load) / F64(solution.worst().limit)).abs() < 0.002
+  }
+}
+
+type Stern = Position where it <= 1800
+type Breadth = Int where 5 <= it <= 30
+type DeepEnd = Metres where 1 <= it <= 9.9
+type OtherEnd = Metres where -2 <= it <= 9.9
+
+// A hull of 200 m. Each section has one breadth below a draught of 3 m, and another above.
+fn shaped_hull(stern: Stern, breadths: [(Breadth, Breadth); 4]) -> Ship {
+  places: List<Metres> = [0, 31.7, 140.003, 200]
+  bow = stern + 200
+  Ship {
+    name: "Shaped",
+    draughts: [0, 3, 10],
+    sections: List.filled_by(4, i => {
+      (lower, upper) = breadths[i]
+      Section { x: stern + places[i], areas: [0, F64(3 * lower), F64(3 * lower + 7 * upper)] }
+    }),
+    lightship: [Block { name: "Hull", from: stern, to: bow, tonnes: 10 }],
+    holds: [
+      Hold { name: "Aft", from: stern, to: stern + 10 },
+      Hold { name: "Fore", from: bow - 10, to: bow },
+    ],
+    limits: [Limit { ..barge().limits[0], x: stern }, Limit { ..barge().limits[0], x: bow }],
+  }
+}
+
+// The fresh water that's displaced between two places, and its moment about the second.
+fn displaced(ship: Ship, aft: F64, fore: F64, from: F64, to: F64, slices: Int) -> (F64, F64) {
+  width = (to - from) / F64(slices)
+  var tonnes = 0.0, moment = 0.0
+  for slice in 0..slices {
+    x = from + (F64(slice) + 0.5) * width
+    draught = read_off([(F64(ship.stern()), aft), (F64(ship.bow()), fore)], x)
+    lift = width * area_at(ship, x, max(draught, 0))
+    tonnes += lift
+    moment += lift * (to - x)
+  }
+
+  (tonnes, moment)
+}
+
+// This starts from the answer. It picks a waterline, and loads the two holds to balance what the
+// hull displaces there. So the study has to solve the step, and no rounded draught comes into it.
+test "any shaped hull floats where it should, with the curves of a plain integration" (
+  stern: Stern,
+  breadths: [(Breadth, Breadth); 4],
+  deep: DeepEnd,
+  other: OtherEnd,
+  is_deep_aft: Bool,
+) {
+  ship = shaped_hull(stern, breadths)
+  (aft, fore) = if is_deep_aft { (F64(deep), F64(other)) } else { (F64(other), F64(deep)) }
+  (total, moment) = displaced(ship, aft, fore, F64(stern), F64(stern) + 200, 2000)
+  in_aft = (moment - 10 * 100 - (total - 10) * 5) / 190
+  in_fore = total - 10 - in_aft
+
+  study = study_of(ship, ["\"Aft\": {in_aft.to_fixed(3)}, \"Fore\": {in_fore.to_fixed(3)}"])
+  :solved(solution) = study.conditions[0].outcome else panic("this load floats")
+  expect (F64(solution.afloat.waterline.aft) - aft).abs() < 0.002
+  expect (F64(solution.afloat.waterline.fore) - fore).abs() < 0.002
+
+  var lift = 0.0, lift_moment = 0.0
+  for i in 1..study.cuts.size {
+    (from, x) = (F64(study.cuts[i - 1]), F64(study.cuts[i]))
+    (tonnes, strip_moment) = displaced(ship, aft, fore, from, x, 3)
+    lift_moment += lift * (x - from) + strip_moment
+    lift += tonnes
+
+    var shear = -lift, bending = -lift_moment
+    for block in copy ship.lightship + study.conditions[0].step.cargo {
+      end = x.clamp(F64(block.from), F64(block.to))
+      part = F64(block.tonnes) * (end - F64(block.from)) / F64(block.to - block.from)
+      shear += part
+      bending += part * (x - (F64(block.from) + end) / 2)
+    }
+
+    expect (F64(solution.curves.shear[i]) - shear).abs() < 0.2
+    expect (F64(solution.curves.bending[i]) - bending).abs() < 10
   }
 }
