@@ -10,7 +10,7 @@ ship's limits. It prints a report, and with `--svg` draws a chart of every step.
 The report has a line for each step, with its draughts and its worst shares of the limits, and ends:
 
     Worst step: 4, First pour in 5.
-    Worst point: hogging of 86,204 t·m at 126.0 m is 81.6% of the limit there, 105,714 t·m.
+    Worst point: hogging of 86,211 t·m at 126.0 m is 81.6% of the limit there, 105,722 t·m.
     In each solved step, shear and bending return to zero at both ends within 0.01 t and 1.8 t·m.
     Every step is within the limits.
 

@@ -143,9 +143,15 @@ fn Panel.curve(self, style: Str, cuts: [Position], values: [F64], worst: Strain)
     svg.line("curve {style}", List.filled_by(cuts.size, i => @point(cuts[i], values[i])))
   if worst.load == 0 { return drawing }
 
-  value = values[cuts.find(worst.x) else panic("a worst point is at a cut")]
-  side = if value < 0 { -1.0 } else { 1.0 }
-  mark = @point(worst.x, value)
+  // Only bending is ever worst between two cuts, and its kind says which way it goes.
+  is_negative = match worst.kind {
+    :shear => values[cuts.find(worst.x) else panic("the worst shear is at a cut")] < 0
+    :hogging => false
+    :sagging => true
+  }
+
+  side = if is_negative { -1.0 } else { 1.0 }
+  mark = @point(worst.x, side * F64(worst.load) / F64(worst.kind.scale))
   limit = @point(worst.x, side * F64(worst.limit) / F64(worst.kind.scale))
   color = if worst.is_over_limit() { "alarm" } else { style }
   drawing.add(svg.line("gap", [mark, limit]))

@@ -35,6 +35,16 @@ test "sagging is drawn downward, and in red past its own limit" {
   expect drawing.contains("class='marker alarm' cx='50' cy='95'")
 }
 
+test "a worst point between two cuts is marked where it is" {
+  (results, solution) = middle_loaded(6000)
+  worst_bending = Strain { kind: :hogging, x: 40.1, load: 200_000_000_000, limit: 500_000_000_000 }
+  drawing = Panel(square, barge(), -50_000, 50_000)
+    .bending(barge(), results, Solution { ..solution, worst_bending })
+    .into_text()
+  expect drawing.contains("class='marker bending' cx='40.1' cy='30'")
+  expect drawing.contains("class='gap' points='40.1,30 40.1,0'")
+}
+
 test "the scales take in a curve that's beyond its limit" {
   (results, _) = middle_loaded(10_000)
   expect Extents.of(results) == Extents { per_metre: 220, shear: 2500, bending: 62_500 }

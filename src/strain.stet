@@ -28,6 +28,12 @@ pub spec fn is_no_worse(strain: Strain, than: Strain) -> Bool {
   strain.load * than.limit <= than.load * strain.limit
 }
 
+// Whether this has a larger share than `other`, or an equal one further aft.
+pub fn Strain.outranks(self, other: Strain) -> Bool {
+  (mine, theirs) = (i128(@load) * other.limit, i128(other.load) * @limit)
+  mine > theirs or (mine == theirs and @x < other.x)
+}
+
 // Returns the position of the largest share, or of the first of several that tie.
 pub fn find_worst(strains: [Strain]) -> Size {
   require strains.size > 0
@@ -84,7 +90,7 @@ fn shear_strain(limit: Limit, shear: Tonnes) -> Strain {
   Strain { kind: :shear, x: limit.x, load: shear.units.abs(), limit: limit.shear.units }
 }
 
-fn bending_strain(limit: Limit, bending: TonneMetres) -> Strain {
+pub fn bending_strain(limit: Limit, bending: TonneMetres) -> Strain {
   if bending >= 0 {
     Strain { kind: :hogging, x: limit.x, load: bending.units, limit: limit.hogging.units }
   } else {
@@ -125,7 +131,7 @@ spec fn is_on_line(value: Int, from: Int, to: Int, part: Int, whole: Int) -> Boo
 }
 
 // This rounds down, which is the safe side for a limit.
-fn interpolate(from: Int, to: Int, part: Int, whole: Int) -> Int {
+pub fn interpolate(from: Int, to: Int, part: Int, whole: Int) -> Int {
   require from > 0 and to > 0 and 0 <= part <= whole and whole > 0
   claim is_on_line(result, from, to, part, whole)
 

@@ -2,6 +2,7 @@
 import ./displacement { matches_table }
 import ./flotation { Afloat, CannotFloat, Hull }
 import ./girder { Curves, Residue }
+import ./peaks
 import ./plan { Plan, Step }
 import ./ship { Limit, Ship }
 import ./strain { Strain, find_worst, is_no_worse }
@@ -57,13 +58,15 @@ pub fn study_plan(ship: Ship, plan: Plan) -> Study {
   claim every condition in result.conditions {
     if condition.outcome is :solved(solution) {
       solution.worst_shear == strain.worst_shear(result.limits, solution.curves.shear)
-        and solution.worst_bending == strain.worst_bending(result.limits, solution.curves.bending)
+        and solution.worst_bending == peaks.worst_bending(result.limits, solution.curves)
     }
   }
 
-  // A plan is safe just when every step is solved and no point of any is over a limit.
+  // A plan is safe just when every step is solved and nothing is over a limit, at a cut or between.
   claim result.is_safe() == every condition in result.conditions {
-    condition.outcome is :solved(solution) and is_within(solution.curves, result.limits)
+    condition.outcome is :solved(solution)
+      and is_within(solution.curves, result.limits)
+      and not solution.worst_bending.is_over_limit()
   }
 
   cuts = strips.cut_hull(ship)
@@ -92,7 +95,7 @@ fn solve(hull: Hull, cuts: Cuts, limits: [Limit], weight: [Tonnes]) -> Outcome {
   }
 
   worst_shear = strain.worst_shear(limits, curves.shear)
-  worst_bending = strain.worst_bending(limits, curves.bending)
+  worst_bending = peaks.worst_bending(limits, curves)
   :solved(Solution { afloat, curves, worst_shear, worst_bending })
 }
 

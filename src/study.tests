@@ -74,6 +74,16 @@ test "shear peaks at the end of one of the empty ship's weights, between the eve
   expect solution.worst_shear == Strain { kind: :shear, x: 49.9, load: 1_497_000, limit: 2_000_000 }
 }
 
+// The skid is one strip long. The bending is 12,437.6 t·m at its ends and 12,468.75 at its middle.
+test "a plan isn't safe if bending is over its limit only between two cuts" {
+  var narrow = ship.parse_ship(barge_json.replace("40000", "12450"))
+  narrow.holds = [Hold { name: "Skid", from: 49.875, to: 50.125 }]
+  study = study_of(narrow, [`"Skid": 1000`])
+  expect not study.cuts.has(50) and study.verdicts() == [:over_limit]
+  closest = study.closest() else panic("the barge floats")
+  expect closest.strain.x == 50 and (F64(closest.strain.load) / 1e7 - 12_468.75).abs() < 0.05
+}
+
 type Load = Int where 0 <= it <= 3000
 
 // While both ends are in the water, a box's buoyancy is a straight line, and shear and bending have
