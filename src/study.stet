@@ -62,6 +62,13 @@ pub fn study_plan(ship: Ship, plan: Plan) -> Study {
     }
   }
 
+  // They're the worst between the cuts too.
+  claim every condition in result.conditions {
+    if condition.outcome is :solved(solution) {
+      peaks.bounds_bending(solution.worst_bending, result.limits, solution.curves)
+    }
+  }
+
   // A plan is safe just when every step is solved and nothing is over a limit, at a cut or between.
   claim result.is_safe() == every condition in result.conditions {
     condition.outcome is :solved(solution)

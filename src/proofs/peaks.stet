@@ -1,0 +1,110 @@
+// The lemmas behind the search for the worst bending.
+part of peaks
+
+proof fn ends_bound_the_strip(span: Span, bulge: Int, worst: Strain) {
+  require span.length() > 0
+  require bulge == 2 * (span.fore.shear.units - span.aft.shear.units).abs() * span.length()
+
+  spec start = span.aft.limit.x.units
+  claim if span.aft.has_room(worst, bulge, start) and span.fore.has_room(worst, bulge, start) {
+    span.has_bending_within(worst)
+  }
+
+  if span.aft.has_room(worst, bulge, start) and span.fore.has_room(worst, bulge, start) {
+    (aft, fore) = (span.aft, span.fore)
+    prove every offset in 0..span.length() + 1 { span.is_bending_within(worst, offset) } by {
+      bulge_is_enough(fore.shear.units - aft.shear.units, offset, span.length())
+      leads_across(
+        worst,
+        start,
+        offset,
+        span.length(),
+        span.bending(offset),
+        aft.bending.units + bulge,
+        fore.bending.units + bulge,
+        aft.limit.hogging.units,
+        fore.limit.hogging.units,
+      )
+      leads_across(
+        worst,
+        start,
+        offset,
+        span.length(),
+        -span.bending(offset),
+        bulge - aft.bending.units,
+        bulge - fore.bending.units,
+        aft.limit.sagging.units,
+        fore.limit.sagging.units,
+      )
+    }
+  }
+}
+
+proof fn bulge_is_enough(net_load: Int, offset: Int, length: Int) {
+  require 0 <= offset <= length
+  claim (5 * offset * (length - offset) * net_load).abs() <= 2 * net_load.abs() * length * length
+
+  prove (length - 2 * offset) * (length - 2 * offset) >= 0
+  prove 0 <= 5 * offset * (length - offset) <= 2 * length * length
+}
+
+proof fn leads_across(
+  worst: Strain,
+  start: Int,
+  offset: Int,
+  length: Int,
+  load: Int,
+  aft_load: Int,
+  fore_load: Int,
+  aft_limit: Int,
+  fore_limit: Int,
+) {
+  require length > 0 and 0 <= offset <= length
+  require leads(worst, start, aft_load, aft_limit) and leads(worst, start, fore_load, fore_limit)
+  require load <= aft_load * (length - offset) + fore_load * offset
+  claim leads(worst, start + offset, load, aft_limit * (length - offset) + fore_limit * offset)
+}
+
+proof fn rounding_is_safe(span: Span, strain: Strain, offset: Int) {
+  require span.length() > 0 and span.has_bending(strain)
+  require strain.x.units == span.aft.limit.x.units + offset
+  claim span.is_bending_within(strain, offset)
+
+  prove span.hogging(offset) > 0 and span.sagging(offset) > 0
+
+  if span.bending(offset) >= 0 {
+    rounded_share_leads(strain, span.length(), span.bending(offset), span.hogging(offset))
+  } else {
+    rounded_share_leads(strain, span.length(), -span.bending(offset), span.sagging(offset))
+  }
+}
+
+proof fn rounded_share_leads(strain: Strain, length: Int, load: Int, limit: Int) {
+  require load <= strain.load * length and strain.limit * length <= limit
+  claim load * strain.limit <= strain.load * limit
+}
+
+proof fn bounds_pass_on(span: Span, worst: Strain, worse: Strain) {
+  require span.length() > 0 and span.has_bending_within(worst)
+  require worse == worst or ranks_above(worse, worst)
+  claim span.has_bending_within(worse)
+
+  prove every offset in 0..span.length() + 1 { span.is_bending_within(worse, offset) } by {
+    bound_passes_on(span, offset, worst, worse)
+  }
+}
+
+proof fn bound_passes_on(span: Span, offset: Int, worst: Strain, worse: Strain) {
+  require span.length() > 0 and 0 <= offset <= span.length()
+  require span.is_bending_within(worst, offset) and ranks_above(worse, worst)
+  claim span.is_bending_within(worse, offset)
+
+  x = span.aft.limit.x.units + offset
+  lead_passes_on(worst, worse, x, span.bending(offset), span.hogging(offset))
+  lead_passes_on(worst, worse, x, -span.bending(offset), span.sagging(offset))
+}
+
+proof fn lead_passes_on(worst: Strain, worse: Strain, x: Int, load: Int, limit: Int) {
+  require limit > 0 and leads(worst, x, load, limit) and ranks_above(worse, worst)
+  claim leads(worse, x, load, limit)
+}
