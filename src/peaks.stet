@@ -148,6 +148,22 @@ pub spec fn bounds_bending(worst: Strain, limits: [Limit], curves: Curves) -> Bo
     and every i in 1..limits.size { span_before(limits, curves, i).has_bending_within(worst) }
 }
 
+// The same, for shear in either direction.
+pub spec fn bounds_shear(worst: Strain, limits: [Limit], curves: Curves) -> Bool {
+  lines_up(limits, curves)
+    and every i in 1..limits.size { span_before(limits, curves, i).has_shear_within(worst) }
+}
+
+spec fn Span.has_shear_within(self, worst: Strain) -> Bool {
+  every offset in 0..@length() + 1 { @is_shear_within(worst, offset) }
+}
+
+spec fn Span.is_shear_within(self, worst: Strain, offset: Int) -> Bool {
+  x = @aft.limit.x.units + offset
+  leads(worst, x, @shear(offset), @shear_limit(offset))
+    and leads(worst, x, -@shear(offset), @shear_limit(offset))
+}
+
 spec fn Span.has_bending_within(self, worst: Strain) -> Bool {
   every offset in 0..@length() + 1 { @is_bending_within(worst, offset) }
 }
@@ -181,6 +197,14 @@ spec fn Span.has_bending(self, strain: Strain) -> Bool {
     and strain.kind == (if is_hogging { :hogging } else { :sagging })
     and (strain.load - 1) * @length() < load <= strain.load * @length()
     and strain.limit * @length() <= limit < (strain.limit + 1) * @length()
+}
+
+spec fn Span.shear(self, offset: Int) -> Int {
+  @across(@aft.shear.units, @fore.shear.units, offset)
+}
+
+spec fn Span.shear_limit(self, offset: Int) -> Int {
+  @across(@aft.limit.shear.units, @fore.limit.shear.units, offset)
 }
 
 spec fn Span.bending(self, offset: Int) -> Int {

@@ -65,7 +65,8 @@ pub fn study_plan(ship: Ship, plan: Plan) -> Study {
   // They're the worst between the cuts too.
   claim every condition in result.conditions {
     if condition.outcome is :solved(solution) {
-      peaks.bounds_bending(solution.worst_bending, result.limits, solution.curves)
+      peaks.bounds_shear(solution.worst_shear, result.limits, solution.curves)
+        and peaks.bounds_bending(solution.worst_bending, result.limits, solution.curves)
     }
   }
 
@@ -96,6 +97,10 @@ pub fn study_plan(ship: Ship, plan: Plan) -> Study {
 }
 
 fn solve(hull: Hull, cuts: Cuts, limits: [Limit], weight: [Tonnes]) -> Outcome {
+  claim if result is :solved(solution) {
+    peaks.bounds_shear(solution.worst_shear, limits, solution.curves)
+  }
+
   afloat = hull.float(weight) catch reason { return :unsolved(:cannot_float(reason)) }
   curves = girder.balance(cuts, weight, afloat.buoyancy) catch residue {
     return :unsolved(:unbalanced(residue))
@@ -103,6 +108,7 @@ fn solve(hull: Hull, cuts: Cuts, limits: [Limit], weight: [Tonnes]) -> Outcome {
 
   worst_shear = strain.worst_shear(limits, curves.shear)
   worst_bending = peaks.worst_bending(limits, curves)
+  proof peaks.shear_peaks_at_a_cut(limits, curves, worst_shear)
   :solved(Solution { afloat, curves, worst_shear, worst_bending })
 }
 

@@ -1,4 +1,4 @@
-// The lemmas behind the search for the worst bending.
+// The lemmas about what happens between the cuts.
 part of peaks
 
 proof fn ends_bound_the_strip(span: Span, bulge: Int, worst: Strain) {
@@ -60,7 +60,8 @@ proof fn leads_across(
   fore_limit: Int,
 ) {
   require length > 0 and 0 <= offset <= length
-  require leads(worst, start, aft_load, aft_limit) and leads(worst, start, fore_load, fore_limit)
+  require leads(worst, start, aft_load, aft_limit)
+    and leads(worst, start + length, fore_load, fore_limit)
   require load <= aft_load * (length - offset) + fore_load * offset
   claim leads(worst, start + offset, load, aft_limit * (length - offset) + fore_limit * offset)
 }
@@ -107,4 +108,43 @@ proof fn bound_passes_on(span: Span, offset: Int, worst: Strain, worse: Strain) 
 proof fn lead_passes_on(worst: Strain, worse: Strain, x: Int, load: Int, limit: Int) {
   require limit > 0 and leads(worst, x, load, limit) and ranks_above(worse, worst)
   claim leads(worse, x, load, limit)
+}
+
+// This is why shear needs no search.
+pub proof fn shear_peaks_at_a_cut(limits: [Limit], curves: Curves, worst: Strain) {
+  require lines_up(limits, curves) and worst == strain.worst_shear(limits, curves.shear)
+  claim bounds_shear(worst, limits, curves)
+
+  prove every i in 0..limits.size {
+    leads(worst, limits[i].x.units, curves.shear[i].units.abs(), limits[i].shear.units)
+  }
+
+  prove every i in 1..limits.size { span_before(limits, curves, i).has_shear_within(worst) } by {
+    ends_bound_the_shear(span_before(limits, curves, i), worst)
+  }
+}
+
+proof fn ends_bound_the_shear(span: Span, worst: Strain) {
+  spec aft = span.aft
+  spec fore = span.fore
+
+  require span.length() > 0
+  require leads(worst, aft.limit.x.units, aft.shear.units.abs(), aft.limit.shear.units)
+  require leads(worst, fore.limit.x.units, fore.shear.units.abs(), fore.limit.shear.units)
+
+  claim span.has_shear_within(worst)
+
+  prove every offset in 0..span.length() + 1 { span.is_shear_within(worst, offset) } by {
+    leads_across(
+      worst,
+      aft.limit.x.units,
+      offset,
+      span.length(),
+      span.shear(offset).abs(),
+      aft.shear.units.abs(),
+      fore.shear.units.abs(),
+      aft.limit.shear.units,
+      fore.limit.shear.units,
+    )
+  }
 }
