@@ -95,7 +95,7 @@ pub spec fn describes(
 }
 
 // The net downward force on the first `count` strips, in kilograms.
-spec fn force_aft(weight: [Tonnes], buoyancy: [Tonnes], count: Int) -> Int {
+pub spec fn force_aft(weight: [Tonnes], buoyancy: [Tonnes], count: Int) -> Int {
   require 0 <= count <= min(weight.size, buoyancy.size)
 
   range_list(0, count).sum(i => weight[i].units - buoyancy[i].units)
@@ -103,7 +103,7 @@ spec fn force_aft(weight: [Tonnes], buoyancy: [Tonnes], count: Int) -> Int {
 
 // The moment of those strips about `pivot`, which is in millimetres: each one's net force, times
 // the distance to its middle. It's in the units of TonneMetres, so that distance is in tenths.
-spec fn moment_aft(
+pub spec fn moment_aft(
   cuts: Cuts,
   weight: [Tonnes],
   buoyancy: [Tonnes],
@@ -118,7 +118,7 @@ spec fn moment_aft(
   )
 }
 
-proof fn moving_the_pivot(
+pub proof fn moving_the_pivot(
   cuts: Cuts,
   weight: [Tonnes],
   buoyancy: [Tonnes],

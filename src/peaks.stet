@@ -1,10 +1,12 @@
 // Looks between the cuts. Shear and the limits run straight across a strip, so shear's share is
 // largest at a cut. But bending is a parabola, which can peak inside a strip.
-part proofs/peaks
+part proofs/bearing, proofs/peaks
 
 import ./girder { Curves }
-import ./ship { Limit }
+import ./safety
+import ./ship { Limit, Limits }
 import ./strain { Strain, bending_strain, interpolate }
+import ./strips { Cuts }
 import ./units { Metres, Position, TonneMetres, Tonnes }
 
 // The limits and the loads at one cut.

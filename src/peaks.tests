@@ -1,5 +1,3 @@
-import ./strips { Cuts }
-
 const thirds: Cuts = [0, 1, 2, 3]
 
 fn even_limits(bending: ship.BendingLimit) -> List<Limit> {

@@ -103,21 +103,42 @@ pub fn limit_at(limits: Limits, x: Position) -> Limit {
   require limits[0].x <= x <= limits[limits.size - 1].x
   claim result.x == x
   claim any i in 1..limits.size { is_between(result, limits[i - 1], limits[i]) }
+  claim is_read_off(result, limits, x)
 
   next = max(limits.partition_point(limit => limit.x < x), 1)
   aft = limits[next - 1]
   fore = limits[next]
   part = (x - aft.x).units
   whole = (fore.x - aft.x).units
-  Limit {
+  limit = Limit {
     x,
     shear: Tonnes.units(interpolate(aft.shear.units, fore.shear.units, part, whole)),
     hogging: TonneMetres.units(interpolate(aft.hogging.units, fore.hogging.units, part, whole)),
     sagging: TonneMetres.units(interpolate(aft.sagging.units, fore.sagging.units, part, whole)),
   }
+
+  // On a row, the lines on either side of it both give the row itself.
+  prove is_between(limit, aft, fore)
+  prove if x == fore.x { limit == fore }
+  prove every row in 1..limits.size {
+    if limits[row - 1].x <= x <= limits[row].x { row == next or (row == next + 1 and x == fore.x) }
+  }
+
+  limit
 }
 
-spec fn is_between(limit: Limit, aft: Limit, fore: Limit) -> Bool {
+// `limits` has a row for each cut, which is on the table's line through it, rounded down.
+pub spec fn are_read_off(limits: [Limit], table: Limits, cuts: [Position]) -> Bool {
+  limits.size == cuts.size and every i, cut in cuts { is_read_off(limits[i], table, cut) }
+}
+
+spec fn is_read_off(limit: Limit, table: Limits, x: Position) -> Bool {
+  limit.x == x and table[0].x <= x <= table[table.size - 1].x and every row in 1..table.size {
+    if table[row - 1].x <= x <= table[row].x { is_between(limit, table[row - 1], table[row]) }
+  }
+}
+
+pub spec fn is_between(limit: Limit, aft: Limit, fore: Limit) -> Bool {
   part = (limit.x - aft.x).units
   whole = (fore.x - aft.x).units
   0 <= part <= whole

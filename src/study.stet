@@ -4,6 +4,7 @@ import ./flotation { Afloat, CannotFloat, Hull }
 import ./girder { Curves, Residue }
 import ./peaks
 import ./plan { Plan, Step }
+import ./safety
 import ./ship { Limit, Ship }
 import ./strain { Strain, find_worst, is_no_worse }
 import ./strips { Cuts }
@@ -77,17 +78,32 @@ pub fn study_plan(ship: Ship, plan: Plan) -> Study {
       and not solution.worst_bending.is_over_limit()
   }
 
+  // The harm that must never happen: a plan is called safe, and a step overloads the hull.
+  claim if result.is_safe() {
+    every condition in result.conditions {
+      condition.outcome is :solved(solution)
+        and safety.bears(ship.limits, result.cuts, condition.weight, solution.afloat.buoyancy)
+    }
+  }
+
   cuts = strips.cut_hull(ship)
   limits = cuts.map(cut => strain.limit_at(ship.limits, cut))
+  prove strain.are_read_off(limits, ship.limits, cuts)
   hull = Hull(ship, cuts, plan.water_density)
 
   var conditions = List<Condition>()
   for step in plan.steps {
     weight = strips.spread(copy ship.lightship + step.cargo, cuts)
     outcome = solve(hull, cuts, limits, weight)
-    if outcome is :solved(solution)
-        and not matches_table(solution.afloat, ship, cuts, plan.water_density) {
-      panic("the buoyancy that was found isn't what the table gives at its draughts")
+    if outcome is :solved(solution) {
+      if not matches_table(solution.afloat, ship, cuts, plan.water_density) {
+        panic("the buoyancy that was found isn't what the table gives at its draughts")
+      }
+
+      proof peaks.worst_points_decide(
+        ship.limits, cuts, limits, weight, solution.afloat.buoyancy, solution.curves,
+        solution.worst_shear, solution.worst_bending,
+      )
     }
 
     conditions.push(Condition { step, weight, outcome })
@@ -99,6 +115,7 @@ pub fn study_plan(ship: Ship, plan: Plan) -> Study {
 fn solve(hull: Hull, cuts: Cuts, limits: [Limit], weight: [Tonnes]) -> Outcome {
   claim if result is :solved(solution) {
     peaks.bounds_shear(solution.worst_shear, limits, solution.curves)
+      and peaks.bounds_bending(solution.worst_bending, limits, solution.curves)
   }
 
   afloat = hull.float(weight) catch reason { return :unsolved(:cannot_float(reason)) }
