@@ -18,7 +18,17 @@ data WrittenStep { name: Name, manifest: Map<Text, Mass> }
 WrittenPlan is Json
 
 pub fn parse_plan(source: [u8], holds: [Hold]) -> Plan {
-  written = ship.decode<WrittenPlan>(source)
+  lay_out(ship.decode<WrittenPlan>(source), holds)
+}
+
+fn lay_out(written: WrittenPlan, holds: [Hold]) -> Plan {
+  // No step is dropped or moved, and each has its own manifest's cargo.
+  claim if succeeds {
+    result.steps.size == written.steps.size and every i, step in result.steps {
+      step.name == written.steps[i].name and is_stowed(step.cargo, written.steps[i].manifest, holds)
+    }
+  }
+
   var steps = List<Step>()
   for index, step in written.steps {
     cargo = stow(step.manifest, holds) catch e {
@@ -33,13 +43,7 @@ pub fn parse_plan(source: [u8], holds: [Hold]) -> Plan {
 
 // Puts each line of a manifest in its hold.
 fn stow(manifest: Map<Text, Mass>, holds: [Hold]) -> List<Block> {
-  claim if succeeds { result.sum(block => block.tonnes) == manifest.values().sum() }
-  claim if succeeds {
-    every block in result {
-      manifest.get(block.name) == block.tonnes
-        and holds.has(Hold { name: block.name, from: block.from, to: block.to })
-    }
-  }
+  claim if succeeds { is_stowed(result, manifest, holds) }
 
   var cargo = List<Block>()
   for name, tonnes in manifest {
@@ -53,4 +57,16 @@ fn stow(manifest: Map<Text, Mass>, holds: [Hold]) -> List<Block> {
   }
 
   cargo
+}
+
+// Each line of the manifest has one block, with its weight and its hold's ends, and there's no
+// other.
+spec fn is_stowed(cargo: [Block], manifest: Map<Text, Mass>, holds: [Hold]) -> Bool {
+  cargo.sum(block => block.tonnes) == manifest.values().sum()
+    and cargo.size == manifest.size
+    and manifest.all((name, _) => cargo.any(block => block.name == name))
+    and every block in cargo {
+      manifest.get(block.name) == block.tonnes
+        and holds.has(Hold { name: block.name, from: block.from, to: block.to })
+    }
 }

@@ -1,4 +1,4 @@
-import ./samples { barge, barge_plan_json }
+import ./samples { barge, barge_plan_json, plan_json }
 
 // Returns why the barge's plan is refused after an edit.
 fn refusal(before: Str, after: Str) -> Text {
@@ -14,6 +14,11 @@ test "each line of a manifest goes in its hold" {
     Block { name: "Aft", from: 0, to: 25, tonnes: 2000 },
     Block { name: "Middle", from: 25, to: 75, tonnes: 6000 },
   ]
+}
+
+test "every step is kept, even one that repeats the last or has an empty hold" {
+  steps = parse_plan(plan_json([`"Aft": 0.001`, `"Aft": 0.001`, `"Fore": 0`]), barge().holds).steps
+  expect steps.map(step => total_mass(step.cargo)) == [0.001, 0.001, 0]
 }
 
 test "cargo is never dropped for a hold that's unknown or named twice" {
