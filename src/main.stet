@@ -38,6 +38,10 @@ fn save_chart(options: Options, file: cli.File, drawing: Str) {
 
 // Returns whether every step is within the limits.
 fn run(options: Options) -> Bool {
+  claim if succeeds {
+    any study.study_plan(_, _) returned studied { result == studied.is_safe() }
+  }
+
   vessel = ship.parse_ship(read_input(options.ship)) catch Invalid(e) {
     fail Failure.bad_input("in the ship's file, {e.message}")
   }
@@ -65,6 +69,8 @@ fn report_error(exit_code: u8, message: Str) -> u8 {
 }
 
 fn main() -> u8 {
+  claim if run called { (result == 0) == (run returned true) }
+
   options = cli.read<Options>("hull-loads") catch e { return cli.report(e) }
   is_safe = run(options) catch failure {
     return match failure {

@@ -152,6 +152,16 @@ pub fn Solution.worst(self) -> Strain {
 pub type Verdict = within_limits | over_limit | unsolved
 
 pub fn Condition.verdict(self) -> Verdict {
+  claim result == match @outcome {
+    :unsolved(_) => Verdict.unsolved
+    :solved(solution) => if solution.worst_shear.is_over_limit()
+        or solution.worst_bending.is_over_limit() {
+      :over_limit
+    } else {
+      :within_limits
+    }
+  }
+
   :solved(solution) = @outcome else return :unsolved
   if solution.worst().is_over_limit() { :over_limit } else { :within_limits }
 }

@@ -54,6 +54,8 @@ pub fn describe_tolerance(ship: Ship) -> Text {
 }
 
 pub fn describe_verdict(study: Study) -> Text {
+  claim (result == "Every step is within the limits.") == study.is_safe()
+
   if study.is_safe() { return "Every step is within the limits." }
   over = study.conditions.count(condition => condition.verdict() == :over_limit)
   unsolved = study.conditions.count(condition => condition.verdict() == :unsolved)
