@@ -33,6 +33,19 @@ test "refuses numbers that are out of range" {
     == `"water_density": must be above 0 and at most 2 tonnes per cubic metre`
 }
 
+test "water may be as dense as 2 t/m³, but has to weigh something" {
+  expect refusal(`"steps"`, `"water_density": 2, "steps"`) == "accepted"
+  for density in ["0", "2.001"] {
+    expect refusal(`"steps"`, "\"water_density\": {density}, \"steps\"")
+      == `"water_density": must be above 0 and at most 2 tonnes per cubic metre`
+  }
+}
+
+test "refuses a misspelled name, and a weight that it would have to round" {
+  expect refusal(`"steps"`, `"water_densty": 1, "steps"`).contains("water_densty isn't allowed")
+  expect refusal("6000", "6000.0001").ends_with("must have at most 3 digits after the point")
+}
+
 test "refuses a plan with no steps" {
   expect parse_plan(`{"name": "None", "steps": []}`, []) fails Invalid {
     message: `"steps": needs one or more`,

@@ -49,6 +49,15 @@ test "a weight that no tilt can balance is unsolved" {
   expect study_of(ship, [""]).conditions[0].outcome is :unsolved(:unbalanced(_))
 }
 
+// With its centre 1 m from an end, the barge floats on a wedge 3 m long. At 45 degrees that's 90 t.
+test "a step is solved up to a tilt of 45 degrees, either way" {
+  from: Position = each(0, 98)
+  var tipped = barge()
+  tipped.lightship = [Block { name: "Hull", from, to: from + 2, tonnes: 85 }]
+  tipped.holds = [Hold { name: "End", from, to: from + 2 }]
+  expect study_of(tipped, ["", `"End": 10`]).verdicts() == [:within_limits, :unsolved]
+}
+
 // The shear at the notch is 60 t/m over 10.123 m, or 607.38 t.
 test "a weak spot that falls between the even cuts is found" {
   var notched = barge()
