@@ -74,6 +74,29 @@ test "a step that's over a limit or unsolved is reported, and exits with 1" with
   })
 }
 
+// Aft of 75 m, step 2 has 9,500 t of weight and 8,343.75 t of buoyancy.
+test "shear alone can be the worst point, and fail the plan" with scenarios {
+  with_tool(() => {
+    write_file("ship", barge_json.replace(`"shear": 2000`, `"shear": 1100`))
+    write_file("plan", plan_json([`"Fore": 6000`, `"Aft": 2000, "Middle": 6000`]))
+    stdout = """
+      Box barge: Trial
+
+      Step        Aboard t  Aft m  Fore m   Shear  at m  Bending  at m
+         1  Load     6,000      -       -       -     -        -     -           UNSOLVED
+         2  Load     8,000   7.25    2.75  105.2%  75.0    63.0%  53.0  sagging  OVER LIMIT
+
+      Step 1 is unsolved: the bow would sink below the table's last draught, 10 m.
+      Worst solved step: 2, Load.
+      Worst point: shear of 1,156 t at 75.0 m is 105.2% of the limit there, 1,100 t.
+      In each solved step, shear and bending return to zero at both ends within 0.01 t and 1 t·m.
+      The plan fails: 1 step is over a limit, and 1 step is unsolved.
+
+      """
+    expect run_command("ship plan") == CommandResult { exit_code: 1, stdout }
+  })
+}
+
 test "a plan with no solved step has no worst point" with scenarios {
   with_tool(() => {
     write_file("ship", barge_json.replace(`100, "tonnes": 2000`, `1, "tonnes": 40`))

@@ -26,5 +26,21 @@ expect_text out 'Worst step: 2, Fill the middle.'
 expect_exit 2 "$PROGRAM" "$examples/barge.json" missing
 expect_text err 'no such file or folder'
 
+# The chart never replaces an input that's named by a link.
+cp "$examples/barge-plan.json" plan.json
+ln -s plan.json soft.svg
+ln plan.json hard.svg
+for link in soft.svg hard.svg; do
+  expect_exit 2 "$PROGRAM" "$examples/barge.json" plan.json --svg "$link"
+  expect_text err 'names one of the inputs'
+done
+cmp "$examples/barge-plan.json" plan.json
+
+# A safe plan doesn't exit with 0 if its report was lost.
+if [ -w /dev/full ]; then
+  expect_exit 3 sh -c '"$@" > /dev/full' sh "$PROGRAM" "$examples/barge.json" plan.json
+  expect_text err 'the report is incomplete'
+fi
+
 expect_exit 0 "$PROGRAM" --help
 expect_text out usage
