@@ -1,4 +1,5 @@
-import ./samples { barge, barge_from, barge_plan_json, other_sterns, plan_json }
+import ./samples { barge, barge_from, barge_json, barge_plan_json, other_sterns, plan_json }
+import ./svg { Point }
 
 fn chart_of(plan_json: Str, vessel: Ship = barge()) -> Text {
   loading = plan.parse_plan(plan_json, vessel.holds)
@@ -46,4 +47,138 @@ test "the picture doesn't depend on the origin" {
 test "a name can't add markup" {
   drawing = chart_of(barge_plan_json.replace("Empty", `<b>&\u0001`))
   expect drawing.contains("1. &lt;b&gt;&amp;\u{fffd}<")
+}
+
+// Returns the words of each text of this class.
+fn texts(drawing: Str, class: Str) -> List<Text> {
+  drawing.lines()
+    .filter(line => line.starts_with("<text class='{class}'"))
+    .map(line => Text((line.cut('>').1 else "").trim_suffix("</text>")))
+}
+
+// main.tests has the printed report of this plan's first two steps.
+test "the chart of a plan that fails in shear says what the report does" {
+  weak = ship.parse_ship(barge_json.replace(`"shear": 2000`, `"shear": 1100`))
+  drawing = chart_of(plan_json([`"Fore": 6000`, `"Aft": 2000, "Middle": 6000`, ""]), weak)
+  expect texts(drawing, "lead strong alarm")
+    == ["The plan fails: 1 step is over a limit, and 1 step is unsolved."]
+  expect texts(drawing, "lead") == [
+    "Worst solved step: 2, Load. "
+      + "Worst point: shear of 1,156 t at 75.0 m is 105.2% of the limit there, 1,100 t.",
+  ]
+  expect texts(drawing, "strong") == ["2. Load"]
+  expect cards(drawing).map(card => card.starts_with(" worst")) == [false, true, false]
+
+  card = cards(drawing)[1]
+  expect texts(card, "heading end alarm") == ["OVER LIMIT 105.2%"]
+  expect texts(card, "quiet") == ["8,000 t aboard · draught 7.25 m aft, 2.75 m forward"]
+  expect texts(card, "strong end alarm") == ["105.2% at 75.0 m"]
+  expect texts(card, "strong end bending") == ["63.0% at 53.0 m"]
+}
+
+test "a hold stands out only in the step that changed it" {
+  changes = cards(chart_of(barge_plan_json)).map(card => card.count(" changed'"))
+  expect changes == [0, 1, 1, 1]
+}
+
+// The rest reads the drawing back, and measures it.
+
+fn attribute(tag: Str, name: Str) -> Text {
+  rest = tag.replace("\"", "'").cut_text(" {name}='").1.map(rest => Text(rest))
+    else panic("no {name} in {tag}")
+  rest.cut('\'').0
+}
+
+fn number(text: Str) -> F64 { text.to_float() else panic("{text} isn't a number") }
+
+fn area_of(tag: Str) -> Rect {
+  Rect {
+    left: number(attribute(tag, "x")),
+    top: number(attribute(tag, "y")),
+    width: number(attribute(tag, "width")),
+    height: number(attribute(tag, "height")),
+  }
+}
+
+fn tags(drawing: Str, start: Str) -> List<Text> {
+  drawing.lines().filter(line => line.contains("<{start}")).map(line => Text(line))
+}
+
+fn polylines(drawing: Str, class: Str) -> List<List<Point>> {
+  tags(drawing, "polyline class='{class}'")
+    .map(tag => attribute(tag, "points").words().map(pair => {
+      (x, y) = pair.cut(',')
+      Point { x: number(x), y: number(y else "") }
+    }))
+}
+
+fn height_at(line: [Point], x: F64) -> F64 {
+  next = line.find_where(point => point.x > x) else return line[line.size - 1].y
+  (from, to) = (line[next - 1], line[next])
+  from.y + (to.y - from.y) * (x - from.x) / (to.x - from.x)
+}
+
+test "the cards are all on the page, in order, and none covers another" {
+  count = each(1..=7)
+  drawing = chart_of(plan_json(List.filled(count, "")))
+  page = area_of(drawing.cut_text("<rect class='page'").1 else "")
+  lines = drawing.lines()
+  var areas = List<Rect>()
+  for i, line in lines {
+    if line.starts_with("<rect class='card") { areas.push(area_of(lines[i - 1])) }
+  }
+
+  expect areas.size == count
+  for i, area in areas {
+    expect area.left >= 0 and area.right() <= page.right() and area.bottom() <= page.bottom()
+    for earlier in areas[..i] {
+      expect earlier.bottom() <= area.top
+        or (earlier.top == area.top and earlier.right() <= area.left)
+    }
+  }
+}
+
+// Points are rounded to a tenth of a pixel, and a curve climbs by up to a few pixels in one.
+test "each marker is on its curve, at the reported place and share of the limit that's drawn" {
+  bulker = ship.parse_ship(samples.bulker_json)
+  loading = plan.parse_plan(samples.bulker_plan_json, bulker.holds)
+  results = study.study_plan(bulker, loading)
+  for index, card in cards(chart(bulker, loading, results)) {
+    :solved(solution) = results.conditions[index].outcome else panic("the example is solved")
+    for panel, (class, worst) in [
+      ("shear", solution.worst_shear),
+      ("bending", solution.worst_bending),
+    ] {
+      area = area_of(tags(card, "rect class='forbidden'")[panel])
+      curve = polylines(card, "curve {class}")[0]
+      expect curve.all(point => area.top < point.y < area.bottom())
+
+      marker = tags(card, "circle class='marker {class}'")[0]
+      (x, y) = (number(attribute(marker, "cx")), number(attribute(marker, "cy")))
+      expect (x - area.left - area.width * F64(worst.x) / 180).abs() < 0.11
+      expect (y - height_at(curve, x)).abs() < 0.3
+
+      zero = curve[0].y
+      limit = height_at(polylines(card, "limit")[2 * panel + if y < zero { 0 } else { 1 }], x)
+      expect (y - zero - (limit - zero) * F64(worst.load) / F64(worst.limit)).abs() < 0.3
+    }
+  }
+}
+
+// The hold adds 80 t/m to the barge's own 20, and buoyancy falls from 85.3 t/m to 0 at 93.75 m.
+test "a card's weights and buoyancy are its own step's, on one scale" {
+  card = cards(chart_of(plan_json([`"Fore": 500`, `"Aft": 2000`])))[1]
+  lightship = polylines(card, "lightship")[0]
+  (stern, bow) = (lightship[0], lightship[lightship.size - 1])
+  pixels_per_tonne = (stern.y - lightship[1].y) / 20
+  for (class, metres, expected) in [
+    ("lightship", 90.125, 20.0),
+    ("cargo", 10.125, 100.0),
+    ("cargo", 90.125, 20.0),
+    ("buoyancy", 10.125, 76.1),
+    ("buoyancy", 80.125, 12.4),
+  ] {
+    y = height_at(polylines(card, class)[0], stern.x + (bow.x - stern.x) * metres / 100)
+    expect ((stern.y - y) / pixels_per_tonne - expected).abs() < 1
+  }
 }

@@ -14,3 +14,27 @@ test "shows the tilt, and the hold that this step changed" {
   expect drawing.contains("<title>Middle: 6,000 t</title><rect class='cargo hold' x='116'")
   expect drawing.contains("<title>Fore: 0 t</title><rect class='empty hold' x='316'")
 }
+
+test "the hull runs from each section's lowest point to the table's last draught" {
+  var raked = barge()
+  raked.draughts = [0, 4, 10]
+  raked.sections = [Section { x: 0, areas: [0, 0, 50] }, Section { x: 100, areas: [0, 80, 200] }]
+  raked.holds = []
+  empty = Step { name: "Empty", cargo: [] }
+  drawing = profile(Rect { left: 0, top: 0, width: 400, height: 114 }, raked, empty, empty, none)
+  expect drawing.into_text().contains("class='hull' points='416,2 16,2 16,62 416,102 416,2'")
+}
+
+test "a tank is drawn below the hold that it overlaps" {
+  var tanked = barge()
+  tanked.holds.push(Hold { name: "Tank", from: 25, to: 50 })
+  empty = Step { name: "Empty", cargo: [] }
+  area = Rect { left: 0, top: 0, width: 400, height: 114 }
+  drawing = profile(area, tanked, empty, empty, none).into_text()
+  expect drawing.contains(
+    "Middle: 0 t</title><rect class='empty hold' x='116' y='6' width='200' height='64'"
+  )
+  expect drawing.contains(
+    "Tank: 0 t</title><rect class='empty hold' x='116' y='70' width='100' height='28'"
+  )
+}
