@@ -106,10 +106,7 @@ fn Span.search(self, rival: Strain) -> Strain {
     here = @strain_at(offset)
     proof rounding_is_safe(self, here, offset)
     if here.outranks(worst) {
-      prove every done in 0..offset { @is_bending_within(here, done) } by {
-        bound_passes_on(self, done, worst, here)
-      }
-
+      prove every done in 0..offset { @is_bending_within(here, done) }
       worst = here
     } else {
       proof bound_passes_on(self, offset, here, worst)

@@ -37,7 +37,6 @@ fn subdivide(marks: Cuts, longest: Int) -> Cuts {
   var cuts: List<Position> = [marks[0]]
   for i in 1..marks.size {
     invariant cuts.size > 0 and cuts[cuts.size - 1] == marks[i - 1]
-    invariant every j in 0..i { cuts.has(marks[j]) }
     invariant every j in 1..cuts.size { cuts[j].units - cuts[j - 1].units <= longest }
 
     gap = (marks[i] - marks[i - 1]).units
@@ -46,9 +45,7 @@ fn subdivide(marks: Cuts, longest: Int) -> Cuts {
       invariant cuts.size > 0
         and cuts[cuts.size - 1].units == marks[i - 1].units + gap * piece / pieces
       invariant every j in 0..i { cuts.has(marks[j]) }
-      invariant every j in 1..cuts.size { cuts[j].units - cuts[j - 1].units <= longest }
 
-      prove gap <= longest * pieces
       prove gap * (piece + 1) / pieces - gap * piece / pieces <= longest
       cuts.push(marks[i - 1] + Metres.units(gap * (piece + 1) / pieces))
     }

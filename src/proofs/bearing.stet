@@ -28,9 +28,6 @@ pub proof fn worst_points_decide(
       spec row = row_after(table, cuts, strip, table.size - 1)
       spec span = span_before(limits, curves, strip + 1)
       spec (aft, fore) = (table[row - 1], table[row])
-      prove strain.is_between(span.aft.limit, aft, fore)
-        and strain.is_between(span.fore.limit, aft, fore)
-      prove span.has_shear_within(shear) and span.has_bending_within(bending)
       prove every x in cuts[strip].units..cuts[strip + 1].units + 1 {
         safety.is_within(
           aft,
@@ -44,8 +41,6 @@ pub proof fn worst_points_decide(
         follows_statics(span, cuts, weight, buoyancy, curves, strip, x - cuts[strip].units)
         stays_within_rows(span, aft, fore, shear, bending, x - cuts[strip].units)
       }
-
-      prove safety.strip_bears(table[row - 1], table[row], cuts, weight, buoyancy, strip)
     }
   }
 }
@@ -61,6 +56,7 @@ spec fn row_after(table: Limits, cuts: Cuts, strip: Int, last: Int) -> Int {
   if table[last - 1].x <= cuts[strip] { last } else { row_after(table, cuts, strip, last - 1) }
 }
 
+// The line and the parabola across a strip are the force and the moment of all that's aft.
 proof fn follows_statics(
   span: Span,
   cuts: Cuts,
@@ -89,6 +85,7 @@ proof fn follows_statics(
     == span.aft.bending.units + (10 * span.aft.shear.units + 5 * net_load) * span.length()
 }
 
+// Limits at the cuts are rounded down, so what's within them is within the table.
 proof fn stays_within_rows(
   span: Span,
   aft: Limit,
@@ -173,10 +170,6 @@ proof fn stays_under_line(
 
   claim load * gap <= (from * (gap - start - offset) + to * (start + offset)) * length
 
-  prove limit >= 0
   prove load * worst.limit <= limit * worst.limit
   prove load <= limit
-  prove load * gap <= limit * gap
-  prove first * gap * (length - offset) <= (from * gap + (to - from) * start) * (length - offset)
-  prove second * gap * offset <= (from * gap + (to - from) * (start + length)) * offset
 }

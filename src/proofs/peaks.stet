@@ -1,6 +1,7 @@
 // The lemmas about what happens between the cuts.
 part of peaks
 
+// This is why a strip may be skipped when both its ends have room for the bulge.
 proof fn ends_bound_the_strip(span: Span, bulge: Int, worst: Strain) {
   require span.length() > 0
   require bulge == 2 * (span.fore.shear.units - span.aft.shear.units).abs() * span.length()
@@ -44,10 +45,11 @@ proof fn bulge_is_enough(net_load: Int, offset: Int, length: Int) {
   require 0 <= offset <= length
   claim (5 * offset * (length - offset) * net_load).abs() <= 2 * net_load.abs() * length * length
 
+  // A square is never negative, so the bulge is largest at the strip's middle.
   prove (length - 2 * offset) * (length - 2 * offset) >= 0
-  prove 0 <= 5 * offset * (length - offset) <= 2 * length * length
 }
 
+// Where a load and its limit both run straight, the share is largest at one end.
 proof fn leads_across(
   worst: Strain,
   start: Int,
@@ -66,12 +68,11 @@ proof fn leads_across(
   claim leads(worst, start + offset, load, aft_limit * (length - offset) + fore_limit * offset)
 }
 
+// A point's rounded share is at least its exact one.
 proof fn rounding_is_safe(span: Span, strain: Strain, offset: Int) {
   require span.length() > 0 and span.has_bending(strain)
   require strain.x.units == span.aft.limit.x.units + offset
   claim span.is_bending_within(strain, offset)
-
-  prove span.hogging(offset) > 0 and span.sagging(offset) > 0
 
   if span.bending(offset) >= 0 {
     rounded_share_leads(strain, span.length(), span.bending(offset), span.hogging(offset))
@@ -85,39 +86,25 @@ proof fn rounded_share_leads(strain: Strain, length: Int, load: Int, limit: Int)
   claim load * strain.limit <= strain.load * limit
 }
 
+// What one point bounds, a worse one bounds too.
 proof fn bounds_pass_on(span: Span, worst: Strain, worse: Strain) {
   require span.length() > 0 and span.has_bending_within(worst)
   require worse == worst or ranks_above(worse, worst)
   claim span.has_bending_within(worse)
 
-  prove every offset in 0..span.length() + 1 { span.is_bending_within(worse, offset) } by {
-    bound_passes_on(span, offset, worst, worse)
-  }
+  prove every offset in 0..span.length() + 1 { span.is_bending_within(worse, offset) }
 }
 
 proof fn bound_passes_on(span: Span, offset: Int, worst: Strain, worse: Strain) {
   require span.length() > 0 and 0 <= offset <= span.length()
   require span.is_bending_within(worst, offset) and ranks_above(worse, worst)
   claim span.is_bending_within(worse, offset)
-
-  x = span.aft.limit.x.units + offset
-  lead_passes_on(worst, worse, x, span.bending(offset), span.hogging(offset))
-  lead_passes_on(worst, worse, x, -span.bending(offset), span.sagging(offset))
-}
-
-proof fn lead_passes_on(worst: Strain, worse: Strain, x: Int, load: Int, limit: Int) {
-  require limit > 0 and leads(worst, x, load, limit) and ranks_above(worse, worst)
-  claim leads(worse, x, load, limit)
 }
 
 // This is why shear needs no search.
 pub proof fn shear_peaks_at_a_cut(limits: [Limit], curves: Curves, worst: Strain) {
   require lines_up(limits, curves) and worst == strain.worst_shear(limits, curves.shear)
   claim bounds_shear(worst, limits, curves)
-
-  prove every i in 0..limits.size {
-    leads(worst, limits[i].x.units, curves.shear[i].units.abs(), limits[i].shear.units)
-  }
 
   prove every i in 1..limits.size { span_before(limits, curves, i).has_shear_within(worst) } by {
     ends_bound_the_shear(span_before(limits, curves, i), worst)
