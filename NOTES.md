@@ -14,11 +14,13 @@
 3. Shear and bending return to zero at both ends within the tolerance, or the step is unsolved.
 4. The worst point is the one with the largest share of its own local limit, not the largest load.
 5. A plan is never called safe if a step is over a limit or unsolved, however small the excess.
-6. The ship is never floated on sections that the table doesn't give.
+6. The ship is never floated on sections that the table doesn't give, and its buoyancy is what the
+   table gives at the reported draughts.
 7. The chart shows every step, and marks the same worst point as the printed report.
 
 ## Other rules
 - A load that equals its limit is within it. Percentages are rounded up, and limits between rows down.
+- Loads are compared at every millimetre, so the worst bending may be between two cuts.
 - Of equal shares, the worst is the earliest step, then shear before bending, then the furthest aft.
 - Shear is positive where there's more weight than buoyancy aft. One limit holds in both directions.
 - Draughts are given at the first and last sections. A negative one means that end is out of the water.

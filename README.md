@@ -45,22 +45,35 @@ A step is **unsolved** if the ship is too heavy, if either end would sink past t
 draught, or if shear and bending don't return to zero within 0.01 t and 0.01 t times the hull's length.
 
 ## What's proved and what's tested
-The hull is cut into strips, at every section, bulkhead, change of weight and row of limits, and about
-400 times between. Loads are worked out and compared at those cuts.
+The hull is cut into strips, and within a strip, weight and buoyancy are taken as even. The proofs are
+about that model. They start from the files' values, once read, and stop at the results, before those
+are printed or drawn. Places are whole millimetres.
 
 Proved, for every run that finishes:
-- The weight on the strips adds up to the empty ship and the step's cargo, to the kilogram. That cargo
-  adds up to the manifest, and is spread evenly over its own hold and nowhere else.
+- There's a cut at every section, every row of limits, and both ends of every weight and hold. No strip
+  is longer than a 400th of the hull, rounded up to a millimetre.
+- Every step is kept, and its cargo is its manifest, line by line. The weight on the strips adds up to
+  the empty ship and that cargo, to the kilogram, and each line is spread evenly over its own hold.
 - Shear and bending at each cut are exactly the force and moment of the weight and buoyancy aft of it.
-- The worst point, of a step or of all the solved steps, has the largest share of its local limit.
-- A plan counts as safe just when every step is solved and no cut is over a limit.
+- The worst point, of a step or of all the solved steps, has the largest share of its local limit, at
+  the cuts and between them. Limits are rounded down for this, and bending between cuts is rounded up.
+- Of equal shares, it's the earliest step, then shear before bending, then the furthest aft.
+- A plan counts as safe just when every step is solved and no worst point is over its limit. Then no
+  step's shear or bending is beyond the table of limits at any place, however slightly.
+- The verdict is "Every step is within the limits" just when the plan is safe, and a plan that isn't
+  safe never exits with 0.
 
 Checked on every step, with a proof that no solved step escapes the check:
 - Shear and bending return to zero at both ends, within the tolerance.
 - The draughts at both ends are no deeper than the table.
+- Each strip's buoyancy is what the table gives at its middle, at the step's draughts, to within 1 mm
+  of draught and 2 kg. Only a bug could fail this, so the program would then stop with 101. The check
+  reads the table for itself, in floating point, and that it reads it rightly is only tested.
 
 Only tested:
-- Finding the waterline and each strip's buoyancy, which is done in floating point. It's compared with
-  the formulas for a box, and with a plain integration of a shaped hull.
-- Reading the files, choosing the cuts, and all that's printed or drawn.
+- That a step which can float is solved, and the reason given for one that isn't. The search for the
+  waterline is in floating point. It's compared with the formulas for a box, and at every cut with a
+  plain integration of generated hulls, from any origin.
+- Reading the files and refusing bad ones, and that the chart never replaces an input.
+- All that's printed or drawn, including that the chart shows every step and the report's worst point.
 - That no input crashes it. A ship with 1,000 weights, 100 holds and 200 steps takes about 10 seconds.
