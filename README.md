@@ -60,8 +60,8 @@ Proved, for every run that finishes:
 - Of equal shares, it's the earliest step, then shear before bending, then the furthest aft.
 - A plan counts as safe just when every step is solved and no worst point is over its limit. Then no
   step's shear or bending is beyond the table of limits at any place, however slightly.
-- The verdict is "Every step is within the limits" just when the plan is safe, and a plan that isn't
-  safe never exits with 0.
+- The verdict is "Every step is within the limits" just when the plan is safe, and once a plan is
+  studied, the program exits with 0 only if it's safe.
 
 Checked on every step, with a proof that no solved step escapes the check:
 - Shear and bending return to zero at both ends, within the tolerance.
