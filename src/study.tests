@@ -93,6 +93,14 @@ test "a plan isn't safe if bending is over its limit only between two cuts" {
   expect closest.strain.x == 50 and (F64(closest.strain.load) / 1e7 - 12_468.75).abs() < 0.05
 }
 
+// A ship's bending limits often taper to nothing at its ends, and the file can't give 0.
+test "what's left over at the bow isn't taken for a load" {
+  ship = ship.parse_ship(bulker_json.replace(": 10000", ": 0.001"))
+  study = study_plan(ship, plan.parse_plan(bulker_plan_json, ship.holds))
+  closest = study.closest() else panic("the bulker floats")
+  expect study.is_safe() and closest.index == 3 and closest.strain.per_mille() == 816
+}
+
 type Load = Int where 0 <= it <= 3000
 
 // While both ends are in the water, a box's buoyancy is a straight line, and shear and bending have
