@@ -86,6 +86,13 @@ pub fn study_plan(ship: Ship, plan: Plan) -> Study {
     }
   }
 
+  // Nor is a plan faulted for what the sums leave over: nothing can bend a hull at its very ends.
+  claim every condition in result.conditions {
+    if condition.outcome is :solved(solution) {
+      spares_the_ends(solution.worst_bending, result.cuts)
+    }
+  }
+
   cuts = strips.cut_hull(ship)
   limits = cuts.map(cut => strain.limit_at(ship.limits, cut))
   prove strain.are_read_off(limits, ship.limits, cuts)
@@ -136,6 +143,10 @@ spec fn is_within(curves: Curves, limits: [Limit]) -> Bool {
       -limit.shear <= curves.shear[i] <= limit.shear
         and -limit.sagging <= curves.bending[i] <= limit.hogging
     }
+}
+
+spec fn spares_the_ends(bending: Strain, cuts: Cuts) -> Bool {
+  bending.load == 0 or cuts[0] < bending.x < cuts[cuts.size - 1]
 }
 
 pub fn Solution.worst(self) -> Strain {

@@ -103,6 +103,53 @@ test "what's left over at the bow isn't taken for a load" {
 
 type Load = Int where 0 <= it <= 3000
 
+// The same ship, with its stern where its bow was.
+fn turned_round(ship: Ship) -> Ship {
+  Ship {
+    ..ship,
+    sections: ship.sections.reversed().map(section => Section { ..section, x: -section.x }),
+    lightship: ship.lightship.map(block => Block { ..block, from: -block.to, to: -block.from }),
+    holds: ship.holds.map(hold => Hold { ..hold, from: -hold.to, to: -hold.from }),
+    limits: ship.limits.reversed().map(limit => Limit { ..limit, x: -limit.x }),
+  }
+}
+
+type Overhang = Metres where 0.001 <= it <= 5
+type Taper = Metres where 1 <= it <= 40
+
+// The sums start from the stern, but the sea can't tell one end from the other. This barge ends in
+// an overhang that has no weight and no buoyancy, and its limits taper to nothing there.
+test "a ship that's turned end for end has the same shares of its limits" (
+  aft: Load,
+  middle: Load,
+  fore: Load,
+  overhang: Overhang,
+  taper: Taper,
+) {
+  end = 100 - overhang
+  var ship = barge()
+  (box, ample) = (ship.sections[0], ship.limits[0])
+  ship.sections = [
+    box,
+    Section { ..box, x: end - 1 },
+    Section { x: end, areas: [0, 0] },
+    Section { x: 100, areas: [0, 0] },
+  ]
+  ship.lightship[0].to = end
+  ship.holds[2].to = end
+  least = Limit { x: end, shear: 1, hogging: 0.001, sagging: 0.001 }
+  ship.limits = [ample, Limit { ..ample, x: end - taper }, least, Limit { ..least, x: 100 }]
+
+  manifest = "\"Aft\": {aft}, \"Middle\": {middle}, \"Fore\": {fore}"
+  :solved(ahead) = study_of(ship, [manifest]).conditions[0].outcome else panic("it floats")
+  :solved(astern) =
+    study_of(turned_round(ship), [manifest]).conditions[0].outcome else panic("it floats")
+
+  // Shares are rounded up to a tenth of a percent, so two that are very close may differ by that.
+  expect (ahead.worst_shear.per_mille() - astern.worst_shear.per_mille()).abs() <= 1
+  expect (ahead.worst_bending.per_mille() - astern.worst_bending.per_mille()).abs() <= 1
+}
+
 // While both ends are in the water, a box's buoyancy is a straight line, and shear and bending have
 // formulas. These use no strips and no search.
 test "a box matches the formulas" (aft: Load, middle: Load, fore: Load) {
