@@ -21,6 +21,8 @@
 ## Other rules
 - A load that equals its limit is within it. Percentages are rounded up, and limits between rows down.
 - Loads are compared at every millimetre, so the worst bending may be between two cuts.
+- Bending is set against its limit as it's summed from the nearer end, so the rounding that's left at
+  the bow, which is within the tolerance, isn't a load there.
 - Of equal shares, the worst is the earliest step, then shear before bending, then the furthest aft.
 - Shear is positive where there's more weight than buoyancy aft. One limit holds in both directions.
 - Draughts are given at the first and last sections. A negative one means that end is out of the water.

@@ -33,7 +33,8 @@ examples/barge.json and examples/barge-plan.json are short ones to start from.
 | `holds` | `{"name", "from", "to"}`. List tanks for ballast and fuel here too. They may overlap |
 | `limits` | `{"x", "shear", "hogging", "sagging"}`, in t and t·m, all above 0, from one end of the hull to the other |
 
-Areas and limits run in straight lines between their rows.
+Areas and limits run in straight lines between their rows. For a limit that tapers to nothing at an
+end of the hull, write 0.001.
 
 | In the plan's file | |
 |-|-|
@@ -55,6 +56,8 @@ Proved, for every run that finishes:
 - Every step is kept, and its cargo is its manifest, line by line. The weight on the strips adds up to
   the empty ship and that cargo, to the kilogram, and each line is spread evenly over its own hold.
 - Shear and bending at each cut are exactly the force and moment of the weight and buoyancy aft of it.
+- What's left over at the bow is never reported as bending there. Forward of midships, it's taken off
+  the bending before that's set against the limits, here and in the points below.
 - The worst point, of a step or of all the solved steps, has the largest share of its local limit, at
   the cuts and between them. Limits are rounded down for this, and bending between cuts is rounded up.
 - Of equal shares, it's the earliest step, then shear before bending, then the furthest aft.

@@ -38,6 +38,22 @@ pub fn Curves.residue(self) -> Residue {
   Residue { shear: @shear[@shear.size - 1], bending: @bending[@bending.size - 1] }
 }
 
+// These are the curves to set against the limits. The residue is only rounding, but it could exceed
+// a limit that tapers to nothing at the bow. So it's taken off the bending in the forward half,
+// which leaves the moment of what's forward of each cut.
+pub fn Curves.without_residue(self, cuts: Cuts) -> Curves {
+  require @bending.size == cuts.size
+
+  residue = @bending[cuts.size - 1]
+  bending = List.filled_by(cuts.size, i => {
+    if is_forward(cuts, i) { @bending[i] - residue } else { @bending[i] }
+  })
+
+  Curves { shear: @shear, bending }
+}
+
+fn is_forward(cuts: Cuts, i: Int) -> Bool { cuts[cuts.size - 1] - cuts[i] < cuts[i] - cuts[0] }
+
 fn accumulate(cuts: Cuts, weight: [Tonnes], buoyancy: [Tonnes]) -> Curves {
   require weight.size == cuts.size - 1 and buoyancy.size == cuts.size - 1
   claim describes(result, cuts, weight, buoyancy, cuts.size)

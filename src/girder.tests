@@ -21,6 +21,13 @@ test "shear may be left over up to the tolerance, either way" {
   expect balance([0, 100], [5], [5.011]) fails Residue { shear: -0.011, bending: -0.55 }
 }
 
+test "the residue comes off the bending forward of midships, and nothing else changes" {
+  curves = balance(quarters, [0.001, 200, 200, 0], [100, 100, 100, 100.001])
+  expect curves.bending == [0, -1249.9875, -2499.9625, -1249.9375, 0.075]
+  expect curves.without_residue(quarters)
+    == Curves { ..curves, bending: [0, -1249.9875, -2499.9625, -1250.0125, 0] }
+}
+
 test "the right buoyancy in the wrong place doesn't balance" {
   expect balance([0, 50, 100], [5.02, 5], [5, 5.02]).residue() == Residue { shear: 0, bending: 1 }
   expect balance([0, 50, 100], [5.021, 5], [5, 5.021]) fails Residue { shear: 0, bending: 1.05 }

@@ -153,6 +153,11 @@ pub spec fn bounds_shear(worst: Strain, limits: [Limit], curves: Curves) -> Bool
     and every i in 1..limits.size { span_before(limits, curves, i).has_shear_within(worst) }
 }
 
+// The point is between the hull's ends, unless there's no load at it.
+pub spec fn spares_the_ends(strain: Strain, limits: [Limit]) -> Bool {
+  strain.load == 0 or (limits.size > 0 and limits[0].x < strain.x < limits[limits.size - 1].x)
+}
+
 spec fn Span.has_shear_within(self, worst: Strain) -> Bool {
   every offset in 0..@length() + 1 { @is_shear_within(worst, offset) }
 }

@@ -36,7 +36,7 @@ pub spec fn strip_bears(
         fore,
         x,
         shear_at(cuts, weight, buoyancy, strip, x),
-        bending_at(cuts, weight, buoyancy, strip, x),
+        bending_at(cuts, weight, buoyancy, strip, x) - residue_at(cuts, weight, buoyancy, strip, x),
         cuts[strip + 1].units - cuts[strip].units,
       )
     }
@@ -83,4 +83,28 @@ pub spec fn bending_at(
   part = x - cuts[strip].units
   moment_aft(cuts, weight, buoyancy, strip, x) * length
     + (weight[strip].units - buoyancy[strip].units) * part * 5 * part
+}
+
+// Bending is taken from the nearer end. Forward of midships, that's the moment above less the one
+// that's left at the bow. The strip at midships passes evenly from the one to the other. This is
+// what comes off, multiplied likewise.
+pub spec fn residue_at(
+  cuts: Cuts,
+  weight: [Tonnes],
+  buoyancy: [Tonnes],
+  strip: Int,
+  x: Int,
+) -> Int {
+  require weight.size == cuts.size - 1 and buoyancy.size == weight.size and 0 <= strip < weight.size
+
+  (stern, bow) = (cuts[0].units, cuts[weight.size].units)
+  (start, end) = (cuts[strip].units, cuts[strip + 1].units)
+  residue = moment_aft(cuts, weight, buoyancy, weight.size, bow)
+  if 2 * end <= stern + bow {
+    0
+  } else if 2 * start <= stern + bow {
+    residue * (x - start)
+  } else {
+    residue * (end - start)
+  }
 }

@@ -58,23 +58,25 @@ pub fn study_plan(ship: Ship, plan: Plan) -> Study {
   claim result.limits == result.cuts.map(cut => strain.limit_at(ship.limits, cut))
   claim every condition in result.conditions {
     if condition.outcome is :solved(solution) {
-      solution.worst_shear == strain.worst_shear(result.limits, solution.curves.shear)
-        and solution.worst_bending == peaks.worst_bending(result.limits, solution.curves)
+      loads = solution.curves.without_residue(result.cuts)
+      solution.worst_shear == strain.worst_shear(result.limits, loads.shear)
+        and solution.worst_bending == peaks.worst_bending(result.limits, loads)
     }
   }
 
   // They're the worst between the cuts too.
   claim every condition in result.conditions {
     if condition.outcome is :solved(solution) {
-      peaks.bounds_shear(solution.worst_shear, result.limits, solution.curves)
-        and peaks.bounds_bending(solution.worst_bending, result.limits, solution.curves)
+      loads = solution.curves.without_residue(result.cuts)
+      peaks.bounds_shear(solution.worst_shear, result.limits, loads)
+        and peaks.bounds_bending(solution.worst_bending, result.limits, loads)
     }
   }
 
   // A plan is safe just when every step is solved and nothing is over a limit, at a cut or between.
   claim result.is_safe() == every condition in result.conditions {
     condition.outcome is :solved(solution)
-      and is_within(solution.curves, result.limits)
+      and is_within(solution.curves.without_residue(result.cuts), result.limits)
       and not solution.worst_bending.is_over_limit()
   }
 
@@ -89,7 +91,7 @@ pub fn study_plan(ship: Ship, plan: Plan) -> Study {
   // Nor is a plan faulted for what the sums leave over: nothing can bend a hull at its very ends.
   claim every condition in result.conditions {
     if condition.outcome is :solved(solution) {
-      spares_the_ends(solution.worst_bending, result.cuts)
+      peaks.spares_the_ends(solution.worst_bending, result.limits)
     }
   }
 
@@ -121,8 +123,10 @@ pub fn study_plan(ship: Ship, plan: Plan) -> Study {
 
 fn solve(hull: Hull, cuts: Cuts, limits: [Limit], weight: [Tonnes]) -> Outcome {
   claim if result is :solved(solution) {
-    peaks.bounds_shear(solution.worst_shear, limits, solution.curves)
-      and peaks.bounds_bending(solution.worst_bending, limits, solution.curves)
+    loads = solution.curves.without_residue(cuts)
+    peaks.bounds_shear(solution.worst_shear, limits, loads)
+      and peaks.bounds_bending(solution.worst_bending, limits, loads)
+      and peaks.spares_the_ends(solution.worst_bending, limits)
   }
 
   afloat = hull.float(weight) catch reason { return :unsolved(:cannot_float(reason)) }
@@ -130,9 +134,11 @@ fn solve(hull: Hull, cuts: Cuts, limits: [Limit], weight: [Tonnes]) -> Outcome {
     return :unsolved(:unbalanced(residue))
   }
 
-  worst_shear = strain.worst_shear(limits, curves.shear)
-  worst_bending = peaks.worst_bending(limits, curves)
-  proof peaks.shear_peaks_at_a_cut(limits, curves, worst_shear)
+  loads = curves.without_residue(cuts)
+  worst_shear = strain.worst_shear(limits, loads.shear)
+  worst_bending = peaks.worst_bending(limits, loads)
+  proof peaks.shear_peaks_at_a_cut(limits, loads, worst_shear)
+  proof peaks.bending_peaks_between_the_ends(limits, loads, worst_bending)
   :solved(Solution { afloat, curves, worst_shear, worst_bending })
 }
 
@@ -143,10 +149,6 @@ spec fn is_within(curves: Curves, limits: [Limit]) -> Bool {
       -limit.shear <= curves.shear[i] <= limit.shear
         and -limit.sagging <= curves.bending[i] <= limit.hogging
     }
-}
-
-spec fn spares_the_ends(bending: Strain, cuts: Cuts) -> Bool {
-  bending.load == 0 or cuts[0] < bending.x < cuts[cuts.size - 1]
 }
 
 pub fn Solution.worst(self) -> Strain {

@@ -14,7 +14,11 @@ pub proof fn worst_points_decide(
   require weight.size == cuts.size - 1 and buoyancy.size == weight.size
   require girder.describes(curves, cuts, weight, buoyancy, cuts.size)
   require strain.are_read_off(limits, table, cuts) and table.all(row => cuts.has(row.x))
-  require bounds_shear(shear, limits, curves) and bounds_bending(bending, limits, curves)
+
+  spec loads = curves.without_residue(cuts)
+
+  require bounds_shear(shear, limits, loads) and bounds_bending(bending, limits, loads)
+
   claim if shear.load <= shear.limit and bending.load <= bending.limit {
     safety.bears(table, cuts, weight, buoyancy)
   }
@@ -26,7 +30,8 @@ pub proof fn worst_points_decide(
       }
     } by {
       spec row = row_after(table, cuts, strip, table.size - 1)
-      spec span = span_before(limits, curves, strip + 1)
+      spec summed = span_before(limits, curves, strip + 1)
+      spec span = span_before(limits, loads, strip + 1)
       spec (aft, fore) = (table[row - 1], table[row])
       prove every x in cuts[strip].units..cuts[strip + 1].units + 1 {
         safety.is_within(
@@ -34,11 +39,13 @@ pub proof fn worst_points_decide(
           fore,
           x,
           safety.shear_at(cuts, weight, buoyancy, strip, x),
-          safety.bending_at(cuts, weight, buoyancy, strip, x),
+          safety.bending_at(cuts, weight, buoyancy, strip, x)
+            - safety.residue_at(cuts, weight, buoyancy, strip, x),
           cuts[strip + 1].units - cuts[strip].units,
         )
       } by {
-        follows_statics(span, cuts, weight, buoyancy, curves, strip, x - cuts[strip].units)
+        follows_statics(summed, cuts, weight, buoyancy, curves, strip, x - cuts[strip].units)
+        residue_comes_off(cuts, limits, weight, buoyancy, curves, strip, x - cuts[strip].units)
         stays_within_rows(span, aft, fore, shear, bending, x - cuts[strip].units)
       }
     }
@@ -83,6 +90,28 @@ proof fn follows_statics(
   prove span.fore.shear.units == span.aft.shear.units + net_load
   prove span.fore.bending.units
     == span.aft.bending.units + (10 * span.aft.shear.units + 5 * net_load) * span.length()
+}
+
+// Taking the residue off at the cuts takes off just `residue_at` between them.
+proof fn residue_comes_off(
+  cuts: Cuts,
+  limits: [Limit],
+  weight: [Tonnes],
+  buoyancy: [Tonnes],
+  curves: Curves,
+  strip: Int,
+  offset: Int,
+) {
+  require weight.size == cuts.size - 1 and buoyancy.size == weight.size and 0 <= strip < weight.size
+  require girder.describes(curves, cuts, weight, buoyancy, cuts.size) and limits.size == cuts.size
+  require limits[strip].x == cuts[strip] and limits[strip + 1].x == cuts[strip + 1]
+
+  spec summed = span_before(limits, curves, strip + 1)
+  spec span = span_before(limits, curves.without_residue(cuts), strip + 1)
+  claim span.shear(offset) == summed.shear(offset)
+  claim span.bending(offset)
+    == summed.bending(offset)
+      - safety.residue_at(cuts, weight, buoyancy, strip, cuts[strip].units + offset)
 }
 
 // Limits at the cuts are rounded down, so what's within them is within the table.

@@ -101,6 +101,33 @@ proof fn bound_passes_on(span: Span, offset: Int, worst: Strain, worse: Strain) 
   claim span.is_bending_within(worse, offset)
 }
 
+// The worst bending is a load that the curve has, so it isn't at an end where the curve is zero.
+pub proof fn bending_peaks_between_the_ends(limits: [Limit], curves: Curves, worst: Strain) {
+  require lines_up(limits, curves)
+    and curves.bending[0] == 0
+    and curves.bending[limits.size - 1] == 0
+  require worst == strain.worst_bending(limits, curves.bending)
+    or any i in 1..limits.size { span_before(limits, curves, i).has_bending(worst) }
+  claim spares_the_ends(worst, limits)
+
+  last = limits.size - 1
+  prove every i in 1..limits.size { limits[0].x < limits[i].x }
+  prove every i in 0..last { limits[i].x < limits[last].x }
+  prove every i in 1..limits.size {
+    if span_before(limits, curves, i).has_bending(worst) { spares_the_ends(worst, limits) }
+  } by {
+    unbent_ends_bear_nothing(span_before(limits, curves, i), worst)
+  }
+}
+
+proof fn unbent_ends_bear_nothing(span: Span, strain: Strain) {
+  require span.length() > 0
+  claim if span.has_bending(strain) and strain.load != 0 {
+    (span.aft.limit.x < strain.x or span.aft.bending != 0)
+      and (strain.x < span.fore.limit.x or span.fore.bending != 0)
+  }
+}
+
 // This is why shear needs no search.
 pub proof fn shear_peaks_at_a_cut(limits: [Limit], curves: Curves, worst: Strain) {
   require lines_up(limits, curves) and worst == strain.worst_shear(limits, curves.shear)
