@@ -54,3 +54,8 @@ test "the table may be used to its last draught, and no further" {
   expect float_with(barge(), 0, 25, 6000) fails CannotFloat.off_the_table(:stern)
   expect float_with(barge(), 75, 100, 6000) fails CannotFloat.off_the_table(:bow)
 }
+
+test "in salt water too, an even load floats level at the last draught" {
+  expect float_with(barge(), 0, 100, 18_500, density: 1.025).waterline
+    == Waterline { aft: 10, fore: 10 }
+}
