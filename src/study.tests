@@ -181,6 +181,45 @@ test "a box matches the formulas" (aft: Load, middle: Load, fore: Load) {
   }
 }
 
+type Length = Int where 20 <= it <= 400
+type HoldEnd = Metres where 0.001 <= it <= 19
+type Salt = Int where 0 <= it <= 35  // kilograms in a cubic metre
+type Spare = Int where 0 <= it <= 2  // kilograms
+
+// A box of 200 m² carries a whole number of kilograms at its last draught. Its two holds are alike
+// and lie at its ends, so it's level. Any load up to that has to be solved, and no more.
+test "a level ship is solved right up to the table's last draught" (
+  length: Length,
+  hold_end: HoldEnd,
+  salt: Salt,
+  spare: Spare,
+) {
+  bow = Metres.units(1000 * length)
+  var ship = barge()
+  ship.sections = [ship.sections[0], Section { ..ship.sections[1], x: bow }]
+  ship.limits = [ship.limits[0], Limit { ..ship.limits[1], x: bow }]
+  ship.lightship[0].to = bow
+
+  full = 200 * length * (1000 + salt) - 2_000_000
+  steps = [full - 2 * spare, full + 2].map(kilograms => {
+    tonnes = Tonnes.units(kilograms / 2)
+    Step {
+      name: "Load",
+      cargo: [
+        Block { name: "Aft", from: 0, to: hold_end, tonnes },
+        Block { name: "Fore", from: bow - hold_end, to: bow, tonnes },
+      ],
+    }
+  })
+
+  ship.holds =
+    steps[0].cargo.map(block => Hold { name: block.name, from: block.from, to: block.to })
+  study = study_plan(ship, Plan { name: "Full", water_density: F64(1000 + salt) / 1000, steps })
+  expect study.conditions[0].outcome is :solved(solution)
+    and solution.afloat.waterline == flotation.Waterline { aft: 10, fore: 10 }
+  expect study.conditions[1].outcome is :unsolved(:cannot_float(:too_heavy(_)))
+}
+
 // Reads a value off straight lines through the points.
 fn read_off(points: [(F64, F64)], x: F64) -> F64 {
   for i in 1..points.size {
