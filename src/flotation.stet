@@ -2,6 +2,7 @@
 //
 // This search is the only part that's done in floating point. It only proposes a buoyancy, and the
 // girder module then tests in exact arithmetic whether that balances the weight.
+import ./girder
 import ./plan { Density }
 import ./ship { Ship }
 import ./strips { Cuts }
@@ -20,6 +21,7 @@ pub type CannotFloat = too_heavy(capacity: Tonnes) | off_the_table(End)
 pub type Hull {
   pub readonly deepest: Metres,
   length: F64,
+  tolerance: F64,  // the moment that counts as zero, in a Resultant's units
   draughts: List<F64>,
   strips: List<Strip>,
 }
@@ -44,7 +46,8 @@ pub fn Hull.new(ship: Ship, cuts: Cuts, density: Density) -> Hull {
   })
 
   draughts = ship.draughts.map(draught => F64(draught))
-  Hull { deepest: ship.deepest_draught(), length, draughts, strips }
+  tolerance = F64(girder.tolerance(ship.length()).bending) / length
+  Hull { deepest: ship.deepest_draught(), length, tolerance, draughts, strips }
 }
 
 fn middle(from: Position, to: Position) -> F64 { F64(from + to) / 2 }
@@ -72,20 +75,26 @@ pub fn Hull.float(self, weights: [Tonnes]) -> Afloat fails CannotFloat {
   var load = Resultant {}
   for i, strip in @strips { load.add(F64(weights[i]), strip.place) }
 
-  // With the displacement held, trimming by the bow can only move the buoyancy forward. So the
-  // search can halve its way to the answer, from 45 degrees each way.
-  trim = bisect(-@length, @length, trim => @lift(@settle(load.force, trim)).moment < load.moment)
-  attitude = @settle(load.force, trim)
-
-  waterline = Waterline {
-    aft: to_metres(attitude.draught_at(-0.5)),
-    fore: to_metres(attitude.draught_at(0.5)),
-  }
-
+  attitude = @find_attitude(load)
+  waterline = attitude.waterline()
   if waterline.aft > @deepest { fail CannotFloat.off_the_table(:stern) }
   if waterline.fore > @deepest { fail CannotFloat.off_the_table(:bow) }
 
   Afloat { waterline, buoyancy: @buoyancy(attitude) }
+}
+
+fn Hull.find_attitude(self, load: Resultant) -> Attitude {
+  // With the displacement held, trimming by the bow can only move the buoyancy forward. So the
+  // search can halve its way to the answer, from 45 degrees each way.
+  trim = bisect(-@length, @length, trim => @lift(@settle(load.force, trim)).moment < load.moment)
+  found = @settle(load.force, trim)
+  waterline = found.waterline()
+  if max(waterline.aft, waterline.fore) <= @deepest { return found }
+
+  // A hull that's down to its last draught has no buoyancy left to move, so mere rounding sends the
+  // search off the table. It floats level if that balances it.
+  level = @settle(load.force, 0)
+  if (@lift(level).moment - load.moment).abs() <= @tolerance { level } else { found }
 }
 
 // Returns the attitude with this trim at which the hull displaces `weight`.
@@ -140,6 +149,10 @@ fn Hull.displaced(self, strip: Strip, attitude: Attitude) -> F64 {
 }
 
 fn Attitude.draught_at(self, place: F64) -> F64 { @midships + @trim * place }
+
+fn Attitude.waterline(self) -> Waterline {
+  Waterline { aft: to_metres(@draught_at(-0.5)), fore: to_metres(@draught_at(0.5)) }
+}
 
 fn Resultant.add(edit self, tonnes: F64, place: F64) {
   @force += tonnes

@@ -59,3 +59,9 @@ test "in salt water too, an even load floats level at the last draught" {
   expect float_with(barge(), 0, 100, 18_500, density: 1.025).waterline
     == Waterline { aft: 10, fore: 10 }
 }
+
+// Moving one end of the cargo in by a millimetre moves 18,000 t by half of that, which is 9 t·m.
+test "at the last draught, a load that's off centre by more than the tolerance sinks an end" {
+  expect float_with(barge(), 0.001, 100, 18_000) fails CannotFloat.off_the_table(:bow)
+  expect float_with(barge(), 0, 99.999, 18_000) fails CannotFloat.off_the_table(:stern)
+}
