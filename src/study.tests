@@ -152,7 +152,7 @@ test "a ship that's turned end for end has the same shares of its limits" (
 
 // While both ends are in the water, a box's buoyancy is a straight line, and shear and bending have
 // formulas. These use no strips and no search.
-test "a box matches the formulas" (aft: Load, middle: Load, fore: Load) {
+fn check_box(aft: Load, middle: Load, fore: Load) {
   cargo = [(0.0, 25.0, aft + 2000), (25.0, 75.0, middle + 2000), (75.0, 100.0, fore + 2000)]
   blocks = cargo.map(((from, to, tonnes)) => (from, to, F64(tonnes))) + [(0.0, 100.0, 2000.0)]
   total = blocks.map(block => block.2).sum()
@@ -161,9 +161,18 @@ test "a box matches the formulas" (aft: Load, middle: Load, fore: Load) {
 
   manifest = "\"Aft\": {cargo[0].2}, \"Middle\": {cargo[1].2}, \"Fore\": {cargo[2].2}"
   study = study_of(barge(), [manifest])
-  :solved(solution) = study.conditions[0].outcome else panic("these loads all float")
-  expect (F64(solution.afloat.waterline.aft) - at_stern / 20).abs() < 0.001
-  expect (F64(solution.afloat.waterline.fore) - (at_stern + 100 * slope) / 20).abs() < 0.001
+  outcome = study.conditions[0].outcome
+  (aft_draught, fore_draught) = (at_stern / 20, (at_stern + 100 * slope) / 20)
+  :solved(solution) = outcome else {
+    // The table ends at 10 m, and draughts are rounded to a millimetre.
+    expect max(aft_draught, fore_draught) > 10.0004
+    expect outcome is :unsolved(:cannot_float(:off_the_table(end)))
+      and (end == :stern) == (aft_draught > fore_draught)
+    return
+  }
+
+  expect (F64(solution.afloat.waterline.aft) - aft_draught).abs() < 0.001
+  expect (F64(solution.afloat.waterline.fore) - fore_draught).abs() < 0.001
 
   for i, cut in study.cuts {
     x = F64(cut)
@@ -179,6 +188,17 @@ test "a box matches the formulas" (aft: Load, middle: Load, fore: Load) {
     expect (F64(solution.curves.shear[i]) - shear).abs() < 0.02
     expect (F64(solution.curves.bending[i]) - bending).abs() < 1
   }
+}
+
+test "a box matches the formulas" (aft: Load, middle: Load, fore: Load) {
+  check_box(aft, middle, fore)
+}
+
+// These put an end at 9.999 m and at 10.001 m.
+test "a box matches the formulas on either side of the table's last draught" {
+  heavy: Load = each(2770, 2771)
+  check_box(heavy, 2996, 0)
+  check_box(0, 2996, heavy)
 }
 
 type Length = Int where 20 <= it <= 400
