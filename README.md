@@ -48,7 +48,8 @@ draught, or if shear and bending don't return to zero within 0.01 t and 0.01 t t
 ## What's proved and what's tested
 The hull is cut into strips, and within a strip, weight and buoyancy are taken as even. The proofs are
 about that model. They start from the files' values, once read, and stop at the results, before those
-are printed or drawn. Places are whole millimetres.
+are printed or drawn. Places are whole millimetres. The model's loads can be a little under the true
+ones: where a hull's sections stepped sharply within one strip, its shear was 0.3% low.
 
 Proved, for every run that finishes:
 - There's a cut at every section, every row of limits, and both ends of every weight and hold. No strip
@@ -56,8 +57,8 @@ Proved, for every run that finishes:
 - Every step is kept, and its cargo is its manifest, line by line. The weight on the strips adds up to
   the empty ship and that cargo, to the kilogram, and each line is spread evenly over its own hold.
 - Shear and bending at each cut are exactly the force and moment of the weight and buoyancy aft of it.
-- What's left over at the bow is never reported as bending there. Forward of midships, it's taken off
-  the bending before that's set against the limits, here and in the points below.
+- No bending is reported at either end of the hull. The little that's left over at the bow is taken off
+  the bending forward of midships, and that's the bending that the next points set against the limits.
 - The worst point, of a step or of all the solved steps, has the largest share of its local limit, at
   the cuts and between them. Limits are rounded down for this, and bending between cuts is rounded up.
 - Of equal shares, it's the earliest step, then shear before bending, then the furthest aft.
