@@ -101,6 +101,8 @@ fn Span.search(self, rival: Strain) -> Strain {
   var worst = rival
   for offset in 0..@length() + 1 {
     invariant every done in 0..offset { @is_bending_within(worst, done) }
+
+    // The rival only ever gives way to a worse point of this strip.
     invariant worst == rival or (ranks_above(worst, rival) and @has_bending(worst))
 
     here = @strain_at(offset)

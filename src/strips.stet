@@ -44,6 +44,8 @@ fn subdivide(marks: Cuts, longest: Int) -> Cuts {
     for piece in 0..pieces {
       invariant cuts.size > 0
         and cuts[cuts.size - 1].units == marks[i - 1].units + gap * piece / pieces
+
+      // Every mark so far is still a cut.
       invariant every j in 0..i { cuts.has(marks[j]) }
 
       prove gap * (piece + 1) / pieces - gap * piece / pieces <= longest

@@ -115,16 +115,6 @@ pub proof fn bending_peaks_between_the_ends(limits: [Limit], curves: Curves, wor
   prove every i in 0..last { limits[i].x < limits[last].x }
   prove every i in 1..limits.size {
     if span_before(limits, curves, i).has_bending(worst) { spares_the_ends(worst, limits) }
-  } by {
-    unbent_ends_bear_nothing(span_before(limits, curves, i), worst)
-  }
-}
-
-proof fn unbent_ends_bear_nothing(span: Span, strain: Strain) {
-  require span.length() > 0
-  claim if span.has_bending(strain) and strain.load != 0 {
-    (span.aft.limit.x < strain.x or span.aft.bending != 0)
-      and (strain.x < span.fore.limit.x or span.fore.bending != 0)
   }
 }
 
