@@ -1,7 +1,7 @@
 // The plan's file: what's aboard after each step of loading.
 import json { Json }
 import ./ship { Block, Hold, Invalid, Name, total_mass }
-import ./units { Mass, max_mass }
+import ./units { Mass, Tonnes, max_mass }
 
 // In tonnes per cubic metre. The upper bound catches a figure that's given in kilograms.
 pub type Density = F64 where 0 < it <= 2, "must be above 0 and at most 2 tonnes per cubic metre"
@@ -10,6 +10,13 @@ pub data Plan { name: Name, water_density: Density, steps: List<Step> }
 
 // `cargo` has a block for each line of the step's manifest, named for its hold.
 pub data Step { name: Name, cargo: List<Block> }
+
+// Step 1 stands in for the one before it, so that it changes nothing.
+pub fn Plan.step_before(self, index: Size) -> read Step { @steps[max(index - 1, 0)] }
+
+pub fn Step.tonnes_in(self, hold: Str) -> Tonnes {
+  @cargo.sum(block => if block.name == hold { block.tonnes } else { 0 })
+}
 
 data WrittenPlan { name: Name, water_density: Density = 1.025, steps: WrittenSteps }
 type WrittenSteps = List<WrittenStep> where it.size > 0, "needs one or more"

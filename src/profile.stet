@@ -75,8 +75,8 @@ fn holds(panel: Panel, ship: Ship, step: Step, previous: Step) -> Html {
 
     left = panel.along.at(F64(hold.from))
     area = Rect { left, top, width: panel.along.at(F64(hold.to)) - left, height }
-    tonnes = tonnes_in(hold, step)
-    if tonnes == tonnes_in(hold, previous) {
+    tonnes = step.tonnes_in(hold.name)
+    if tonnes == previous.tonnes_in(hold.name) {
       drawing.add(compartment(area, hold.name, tonnes, "hold"))
     } else {
       changed.add(compartment(area, hold.name, tonnes, "changed"))
@@ -101,10 +101,6 @@ fn stack(holds: [Hold]) -> List<Int> {
   }
 
   tiers
-}
-
-fn tonnes_in(hold: Hold, step: Step) -> Tonnes {
-  step.cargo.sum(block => if block.name == hold.name { block.tonnes } else { 0 })
 }
 
 // It shows as much as fits, and the rest when the pointer rests on it.

@@ -1,6 +1,6 @@
 // Inputs that several modules' tests share.
 import ./ship { Ship }
-import ./units { Position }
+import ./units { Metres, Position }
 
 // A box 100 m long, 20 m wide and 10 m deep, whose answers can be worked out by hand.
 pub const barge_json: Str = embed "../examples/barge.json"
@@ -30,6 +30,24 @@ pub fn barge_from(stern: Position) -> Ship {
 // These put the origin at the bow, amidships, as far off as it may be, and at an odd distance.
 // Each is exact as a float, so that a point on half a tenth of a pixel always rounds the same way.
 pub const other_sterns: List<Position> = [-100, -50, -2000, 1900, 12.375]
+
+// The same barge, with eleven holds of 9 m.
+pub fn barge_with_bays() -> Ship {
+  Ship {
+    ..barge(),
+    holds: List.filled_by(11, i => ship.Hold {
+      name: "Bay {i + 1}",
+      from: Metres.units(9000 * i),
+      to: Metres.units(9000 * (i + 1)),
+    }),
+  }
+}
+
+// A plan with a step for each count, which has 100 t in each of that many bays.
+pub fn bays_plan_json(counts: [Int]) -> Text {
+  manifests = counts.map(count => List.filled_by(count, i => "\"Bay {i + 1}\": 100").join(", "))
+  plan_json(manifests.map(manifest => manifest[..]))
+}
 
 pub const barge_plan_json: Str = embed "../examples/barge-plan.json"
 

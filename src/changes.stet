@@ -1,0 +1,59 @@
+// What a step changes, and the loads that the ship may pass through on the way.
+import ./plan { Plan, Step }
+import ./ship { Hold, Invalid, Name }
+
+// Each change doubles the number of stages to judge.
+pub const max_changes = 10
+
+pub type Count = Int where 0 <= it <= max_changes
+
+// Which of a step's changes are done, with a bit for each. A change is its place in
+// `changed_holds`.
+pub type Done = Int where 0 <= it < 1 << max_changes
+
+pub fn all_done(count: Count) -> Done { (1 << count) - 1 }
+
+pub fn is_done(done: Done, change: Int) -> Bool {
+  require 0 <= change < max_changes
+
+  (done & (1 << change)) != 0
+}
+
+// The holds whose tonnes differ from the step before, in the ship's order.
+pub fn changed_holds(holds: [Hold], before: Step, after: Step) -> List<Name> {
+  holds.map(hold => hold.name).filter(name => before.tonnes_in(name) != after.tonnes_in(name))
+}
+
+// Refuses a plan that has a step with too many changes.
+pub fn check_counts(holds: [Hold], plan: Plan) {
+  for index, step in plan.steps {
+    count = changed_holds(holds, plan.step_before(index), step).size
+    if count > max_changes {
+      fail Invalid { message: "step {index + 1} changes {count} holds, so split it" }
+    }
+  }
+}
+
+// Every way to have done some changes, but not none or all. Those with the fewest done come first,
+// and then those whose first differing change is earlier.
+pub fn stages(count: Count) -> List<Done> {
+  List.filled_by(max(all_done(count) - 1, 0), i => Done(i + 1)).sorted_by(done => {
+    changes = list_done(done, count)
+    (changes.size, changes)
+  })
+}
+
+fn list_done(done: Done, count: Count) -> List<Int> {
+  List.filled_by(count, change => change).filter(change => is_done(done, change))
+}
+
+// `changed` has all of the step's changes.
+pub fn done_holds(changed: [Name], done: Done) -> List<Name> {
+  list_done(done, changed.size).map(change => changed[change])
+}
+
+// The load with the `done` holds as they'll be after the step, and the rest as they were before.
+pub fn part_way(before: Step, after: Step, done: [Name]) -> Step {
+  waiting = before.cargo.filter(block => not done.has(block.name))
+  Step { name: after.name, cargo: waiting + after.cargo.filter(block => done.has(block.name)) }
+}
