@@ -19,6 +19,12 @@ pub fn is_done(done: Done, change: Int) -> Bool {
   (done & (1 << change)) != 0
 }
 
+pub fn with_done(done: Done, change: Int) -> Done {
+  require 0 <= change < max_changes
+
+  done | (1 << change)
+}
+
 // The holds whose tonnes differ from the step before, in the ship's order.
 pub fn changed_holds(holds: [Hold], before: Step, after: Step) -> List<Name> {
   holds.map(hold => hold.name).filter(name => before.tonnes_in(name) != after.tonnes_in(name))

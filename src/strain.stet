@@ -28,6 +28,11 @@ pub spec fn is_no_worse(strain: Strain, than: Strain) -> Bool {
   strain.load * than.limit <= than.load * strain.limit
 }
 
+// Whether this has a larger share than `other`.
+pub fn Strain.exceeds(self, other: Strain) -> Bool {
+  i128(@load) * other.limit > i128(other.load) * @limit
+}
+
 // Whether this has a larger share than `other`, or an equal one further aft.
 pub fn Strain.outranks(self, other: Strain) -> Bool {
   (mine, theirs) = (i128(@load) * other.limit, i128(other.load) * @limit)
