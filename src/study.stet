@@ -5,23 +5,34 @@ import ./girder { Curves, Residue }
 import ./peaks
 import ./plan { Plan, Step }
 import ./safety
-import ./ship { Limit, Ship }
+import ./ship { Limit, Name, Ship }
 import ./strain { Strain, find_worst, is_no_worse }
 import ./strips { Cuts }
 import ./units { Tonnes }
 
-// `limits` has a row for each cut.
+// `limits` has a row for each cut, and `conditions` has the rows of the report.
 pub data Study { cuts: Cuts, limits: List<Limit>, conditions: List<Condition> }
 
-// The ship after one step. `weight` is the lightship and the cargo together, on each strip.
-pub data Condition { step: Step, weight: List<Tonnes>, outcome: Outcome }
+// The ship after the step with this `number`, or part-way through it. `step` has what's aboard
+// then, and `weight` is the lightship and that cargo together, on each strip.
+pub data Condition {
+  number: Int,
+  progress: Progress,
+  step: Step,
+  weight: List<Tonnes>,
+  outcome: Outcome,
+}
+
+// A step has a best order only if it has stages, and they were judged.
+pub type Progress = part_way(done: List<Name>) | finished(BestOrder?)
+pub type BestOrder = found(holds: List<Name>, peak: Strain) | none_stays_solved
 
 pub type Outcome = solved(Solution) | unsolved(Unsolved)
 pub type Unsolved = cannot_float(CannotFloat) | unbalanced(Residue)
 
 pub data Solution { afloat: Afloat, curves: Curves, worst_shear: Strain, worst_bending: Strain }
 
-// The worst point of the whole plan. `index` is its step's place in `conditions`.
+// The worst point of the whole plan. `index` is its place in `conditions`.
 pub data Closest { index: Size, strain: Strain }
 
 pub fn study_plan(ship: Ship, plan: Plan) -> Study {
@@ -101,7 +112,7 @@ pub fn study_plan(ship: Ship, plan: Plan) -> Study {
   hull = Hull(ship, cuts, plan.water_density)
 
   var conditions = List<Condition>()
-  for step in plan.steps {
+  for index, step in plan.steps {
     weight = strips.spread(copy ship.lightship + step.cargo, cuts)
     outcome = solve(hull, cuts, limits, weight)
     if outcome is :solved(solution) {
@@ -115,7 +126,13 @@ pub fn study_plan(ship: Ship, plan: Plan) -> Study {
       )
     }
 
-    conditions.push(Condition { step, weight, outcome })
+    conditions.push(Condition {
+      number: index + 1,
+      progress: :finished(none),
+      step,
+      weight,
+      outcome,
+    })
   }
 
   Study { cuts, limits, conditions }
@@ -198,7 +215,7 @@ pub fn Study.closest(self) -> Closest? {
     }
   }
 
-  // Of equal shares, it's the earliest step's.
+  // Of equal shares, it's the earliest row's.
   claim if result is some(closest) {
     every index, condition in @conditions {
       if index < closest.index and condition.outcome is :solved(solution) {
@@ -209,7 +226,7 @@ pub fn Study.closest(self) -> Closest? {
 
   var candidates = List<Closest>()
   for index, condition in @conditions {
-    // The candidates stay in the order of their steps, which is what settles a tie.
+    // The candidates stay in the order of their rows, which is what settles a tie.
     invariant every k in 0..candidates.size { candidates[k].index < index }
     invariant every k in 0..candidates.size {
       every j in 0..k { candidates[j].index < candidates[k].index }
