@@ -111,7 +111,7 @@ fn Sheet.card(self, index: Size, width: F64, is_worst: Bool) -> Html {
   condition = @study.conditions[index]
   frame = Rect { left: 0, top: 0, width, height: card_height }
   var drawing = svg.rect(if is_worst { "card worst" } else { "card" }, frame)
-  drawing.add(card_heading(index, condition, width))
+  drawing.add(card_heading(condition, width))
 
   previous = @study.conditions[max(index - 1, 0)].step
   waterline = if condition.outcome is :solved(solution) {
@@ -155,7 +155,7 @@ fn plot_area(card_width: F64, top: F64, height: F64) -> Rect {
   Rect { left: 68, top, width: card_width - 92, height }
 }
 
-fn card_heading(index: Size, condition: Condition, width: F64) -> Html {
+fn card_heading(condition: Condition, width: F64) -> Html {
   var facts = "{wording.exact(total_mass(condition.step.cargo))} t aboard", standing = "UNSOLVED"
   if condition.outcome is :solved(solution) {
     waterline = solution.afloat.waterline
@@ -168,7 +168,7 @@ fn card_heading(index: Size, condition: Condition, width: F64) -> Html {
   tone = if condition.verdict() == :within_limits { "" } else { "alarm" }
   room = width - 44 - svg.text_width(standing, 17)
   Html.join([
-    svg.text("heading", 16, 27, svg.shorten("{index + 1}. {condition.step.name}", 15, room)),
+    svg.text("heading", 16, 27, svg.shorten("{condition.number}. {condition.step.name}", 15, room)),
     svg.text("heading end {tone}", width - 16, 27, standing),
     svg.text("quiet", 16, 46, facts),
   ])

@@ -1,4 +1,4 @@
-// hull-loads SHIP PLAN [--svg FILE]
+// hull-loads SHIP PLAN [--stages] [--svg FILE]
 //
 // This is the only module that reads or writes anything.
 import cli
@@ -8,6 +8,7 @@ import ./chart
 import ./plan
 import ./report
 import ./ship { Invalid }
+import ./stages
 import ./study
 
 // Works out shear and bending along a hull for each step of a loading plan, and finds the step that
@@ -15,6 +16,7 @@ import ./study
 data Options {
   ship: cli.File,  // the ship's sections, empty weight, holds and limits, as JSON
   plan: cli.File,  // the cargo in each hold after each step, as JSON
+  stages: Bool,    // also judge each step part-way, with only some of its holds done
   svg: cli.File?,  // also draw the chart, and save it here
 }
 
@@ -39,7 +41,11 @@ fn save_chart(options: Options, file: cli.File, drawing: Str) {
 // Returns whether every step is within the limits.
 fn run(options: Options) -> Bool {
   claim if succeeds {
-    any study.study_plan(_, _) returned studied { result == studied.is_safe() }
+    if options.stages {
+      any stages.study_stages(_, _) returned studied { result == studied.is_safe() }
+    } else {
+      any study.study_plan(_, _) returned studied { result == studied.is_safe() }
+    }
   }
 
   vessel = ship.parse_ship(read_input(options.ship)) catch Invalid(e) {
@@ -50,7 +56,14 @@ fn run(options: Options) -> Bool {
     fail Failure.bad_input("in the plan's file, {e.message}")
   }
 
-  results = study.study_plan(vessel, loading)
+  results = if options.stages {
+    stages.study_stages(vessel, loading) catch Invalid(e) {
+      fail Failure.bad_input("in the plan's file, {e.message}")
+    }
+  } else {
+    study.study_plan(vessel, loading)
+  }
+
   if options.svg is some(file) {
     save_chart(options, file, chart.chart(vessel, loading, results)) catch io.Error(e) {
       fail Failure.write_failed("the chart wasn't saved: {e}")

@@ -1,4 +1,5 @@
-// The printed report: a line for each step, and then the worst point of the plan.
+// The printed report: a line for each step and for the stages that are shown, and then the worst
+// point of the plan.
 import printf
 import unicode { Align }
 import ./plan { Plan }
@@ -22,7 +23,7 @@ table Column | heading: Str | align: Align {
 
 pub fn report(ship: Ship, plan: Plan, study: Study) -> Text {
   var rows: List<List<Text>> = [Column.all.map(column => Text(column.heading))]
-  for index, condition in study.conditions { rows.push(row(index, condition)) }
+  for condition in study.conditions { rows.push(row(condition)) }
 
   title = printf.replace_control_chars("{ship.name}: {plan.name}")
   steps = unicode.format_table(rows, Column.all.map(column => column.align))
@@ -30,9 +31,14 @@ pub fn report(ship: Ship, plan: Plan, study: Study) -> Text {
   "{title}\n\n{steps}\n{findings.join("\n")}\n"
 }
 
-fn row(index: Int, condition: Condition) -> List<Text> {
+fn row(condition: Condition) -> List<Text> {
   step = condition.step
-  start: List<Text> = ["{index + 1}", step.name, exact(total_mass(step.cargo))]
+  aboard = exact(total_mass(step.cargo))
+  start: List<Text> = match condition.progress {
+    :part_way(_) => ["", "(part-way)", aboard]
+    :finished(_) => ["{condition.number}", step.name, aboard]
+  }
+
   :solved(solution) =
     condition.outcome else return start + ["-", "-", "-", "-", "-", "-", "", "UNSOLVED"]
 
@@ -54,10 +60,10 @@ fn row(index: Int, condition: Condition) -> List<Text> {
 }
 
 fn findings(ship: Ship, study: Study) -> List<Text> {
-  var lines = List<Text>()
-  for index, condition in study.conditions {
-    if condition.outcome is :unsolved(reason) {
-      lines.push("Step {index + 1} is unsolved: {wording.describe_unsolved(reason, ship)}.")
+  var lines = wording.describe_stages(ship, study)
+  for condition in study.conditions {
+    if condition.progress is :finished(_) and condition.outcome is :unsolved(reason) {
+      lines.push("Step {condition.number} is unsolved: {wording.describe_unsolved(reason, ship)}.")
     }
   }
 

@@ -43,9 +43,14 @@ pub fn barge_with_bays() -> Ship {
   }
 }
 
-// A plan with a step for each count, which has 100 t in each of that many bays.
+// A manifest with 100 t in each of that barge's first bays.
+pub fn filled_bays(count: Int) -> Text {
+  List.filled_by(count, i => "\"Bay {i + 1}\": 100").join(", ")
+}
+
+// A plan with such a manifest for each count.
 pub fn bays_plan_json(counts: [Int]) -> Text {
-  manifests = counts.map(count => List.filled_by(count, i => "\"Bay {i + 1}\": 100").join(", "))
+  manifests = counts.map(count => filled_bays(count))
   plan_json(manifests.map(manifest => manifest[..]))
 }
 

@@ -1,8 +1,8 @@
 // The figures and sentences that the printed report and the chart share.
 import ./girder
-import ./ship { Ship }
+import ./ship { Name, Ship }
 import ./strain { Strain }
-import ./study { Study, Unsolved }
+import ./study { BestOrder, Study, Unsolved, Verdict }
 import ./units { Metres }
 
 // Rounds a result to the places that mean something at its size.
@@ -57,8 +57,8 @@ pub fn describe_verdict(study: Study) -> Text {
   claim (result == "Every step is within the limits.") == study.is_safe()
 
   if study.is_safe() { return "Every step is within the limits." }
-  over = study.conditions.count(condition => condition.verdict() == :over_limit)
-  unsolved = study.conditions.count(condition => condition.verdict() == :unsolved)
+  over = count_steps(study, :over_limit)
+  unsolved = count_steps(study, :unsolved)
 
   var faults = List<Text>()
   if over > 0 {
@@ -72,9 +72,42 @@ pub fn describe_verdict(study: Study) -> Text {
   "The plan fails: {faults.join(", and ")}."
 }
 
+// A step counts once, however many of its rows have this verdict.
+fn count_steps(study: Study, verdict: Verdict) -> Size {
+  Set.of(study.conditions.filter_map(row => if row.verdict() == verdict {
+    row.number
+  } else {
+    none
+  })).size
+}
+
 // An unsolved step may well be worse than any that was solved, so this says when there are some.
 pub fn describe_closest_step(study: Study, index: Size) -> Text {
   has_unsolved = study.conditions.any(condition => condition.verdict() == :unsolved)
   worst = if has_unsolved { "Worst solved step" } else { "Worst step" }
-  "{worst}: {index + 1}, {study.conditions[index].step.name}"
+  closest = study.conditions[index]
+  stage = if closest.progress is :part_way(done) { ", {describe_stage(done)}" } else { "" }
+  "{worst}: {closest.number}, {closest.step.name}{stage}"
+}
+
+fn describe_stage(done: [Name]) -> Text { "part-way with {done.join(", ")} done" }
+
+// A sentence for each part-way row, and for each best order.
+pub fn describe_stages(ship: Ship, study: Study) -> List<Text> {
+  study.conditions.filter_map(row => match row.progress {
+    :part_way(done) => some(match row.outcome {
+      :solved(_) => "Step {row.number} is worst {describe_stage(done)}."
+      :unsolved(reason) =>
+        "Step {row.number} is unsolved {describe_stage(done)}: {describe_unsolved(reason, ship)}."
+    })
+    :finished(order) => order.map(best => describe_order(row.number, best))
+  })
+}
+
+fn describe_order(number: Int, order: BestOrder) -> Text {
+  match order {
+    :found(holds, peak) =>
+      "Step {number}'s best order peaks part-way at {percent(peak)}: {holds.join(", ")}."
+    :none_stays_solved => "Step {number} has no order that stays solved."
+  }
 }
