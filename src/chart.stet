@@ -1,4 +1,5 @@
-// The chart: a headline, an overview, and a card for each step with its curves stacked.
+// The chart: a headline, an overview, and a card for each row of the report with its curves
+// stacked.
 import markup
 import unicode/wrapping
 import ./overview
@@ -18,17 +19,26 @@ const page_width = 1440.0
 const margin = 24.0
 const content_width = page_width - 2 * margin
 const gutter = 16.0
-const headline_height = 118.0
 const card_height = 564.0
 
+// Sentences wrap well short of the page's edge, since names in capitals are wider than the guess.
+const sentence_width = 0.75 * content_width
+
 // What every card is drawn from.
-data Sheet { ship: read Ship, study: read Study, lightship: List<Tonnes>, extents: Extents }
+data Sheet {
+  ship: read Ship,
+  plan: read Plan,
+  study: read Study,
+  lightship: List<Tonnes>,
+  extents: Extents,
+}
 
 pub fn chart(ship: Ship, plan: Plan, study: Study) -> Text {
   lightship = strips.spread(ship.lightship, study.cuts)
-  sheet = Sheet { ship, study, lightship, extents: Extents.of(study) }
+  sheet = Sheet { ship, plan, study, lightship, extents: Extents.of(study) }
   title = "{ship.name}: {plan.name}"
 
+  (heading, headline_height) = headline(title, study)
   summary = Rect {
     left: margin,
     top: headline_height,
@@ -36,8 +46,14 @@ pub fn chart(ship: Ship, plan: Plan, study: Study) -> Text {
     height: overview.height(study),
   }
 
-  var drawing = headline(title, study), bottom = summary.bottom()
+  var drawing = heading, bottom = summary.bottom()
   drawing.add(svg.window(summary, overview.overview(study, content_width)))
+  if stage_notes(ship, study) is some((notes, height)) {
+    area = Rect { ..summary, top: bottom + gutter, height }
+    drawing.add(svg.window(area, notes))
+    bottom = area.bottom()
+  }
+
   drawing.add(legend(bottom + 30))
 
   count = study.conditions.size
@@ -72,17 +88,40 @@ fn document(title: Str, height: F64, drawing: Html) -> Html {
     """
 }
 
-fn headline(title: Str, study: Study) -> Html {
+// Also returns its height.
+fn headline(title: Str, study: Study) -> (Html, F64) {
   var drawing = svg.text("title", margin, 46, svg.shorten(title, 26, content_width))
   tone = if study.is_safe() { "" } else { "alarm" }
   drawing.add(svg.text("lead strong {tone}", margin, 76, wording.describe_verdict(study)))
-  if study.closest() is some(closest) {
-    step = svg.shorten(wording.describe_closest_step(study, closest.index), 16, content_width / 3)
-    point = wording.describe_strain(closest.strain)
-    drawing.add(svg.text("lead", margin, 100, "{step}. Worst point: {point}."))
+  lines = worst_point_lines(study)
+  for row, line in lines {
+    drawing.add(svg.text("lead", margin, 100 + 22 * F64(row), line))
   }
 
-  drawing
+  (drawing, 96 + 22 * F64(max(lines.size, 1)))
+}
+
+fn worst_point_lines(study: Study) -> List<Text> {
+  closest = study.closest() else return []
+  step = wording.describe_closest_step(study, closest.index)
+  point = "Worst point: {wording.describe_strain(closest.strain)}."
+  match study.conditions[closest.index].progress {
+    // The holds that are done come last, and cutting them off would hide which stage it is.
+    :part_way(_) => svg.wrap("{step}.", 16, sentence_width) + [point]
+    :finished(_) => ["{svg.shorten(step, 16, content_width / 3)}. {point}"]
+  }
+}
+
+// The report's sentences on stages and best orders, and their height. Returns none if it has none.
+fn stage_notes(ship: Ship, study: Study) -> (Html, F64)? {
+  lines = wording.describe_stages(ship, study).flat_map(note => svg.wrap(note, 12, sentence_width))
+  if lines.is_empty() { return none }
+
+  height = 48 + 18 * F64(lines.size)
+  var drawing = svg.rect("frame", Rect { left: 0, top: 0, width: content_width, height })
+  drawing.add(svg.text("heading", 16, 27, "Each step's worst stages, and its best order"))
+  for row, line in lines { drawing.add(svg.text("note", 16, 50 + 18 * F64(row), line)) }
+  (drawing, height)
 }
 
 fn legend(y: F64) -> Html {
@@ -113,7 +152,7 @@ fn Sheet.card(self, index: Size, width: F64, is_worst: Bool) -> Html {
   var drawing = svg.rect(if is_worst { "card worst" } else { "card" }, frame)
   drawing.add(card_heading(condition, width))
 
-  previous = @study.conditions[max(index - 1, 0)].step
+  previous = @plan.step_before(condition.number - 1)
   waterline = if condition.outcome is :solved(solution) {
     some(solution.afloat.waterline)
   } else {
@@ -138,7 +177,8 @@ fn Sheet.card(self, index: Size, width: F64, is_worst: Bool) -> Html {
     }
     :unsolved(reason) => {
       drawing.add(weights.ruler())
-      why = "This step is unsolved, so it has no shear or bending: "
+      subject = if condition.progress is :part_way(_) { "stage" } else { "step" }
+      why = "This {subject} is unsolved, so it has no shear or bending: "
         + "{wording.describe_unsolved(reason, @ship)}."
       for row, words in wrapping.at_spaces(why, width - 48, word => svg.text_width(word, 16)) {
         drawing.add(
@@ -168,7 +208,7 @@ fn card_heading(condition: Condition, width: F64) -> Html {
   tone = if condition.verdict() == :within_limits { "" } else { "alarm" }
   room = width - 44 - svg.text_width(standing, 17)
   Html.join([
-    svg.text("heading", 16, 27, svg.shorten("{condition.number}. {condition.step.name}", 15, room)),
+    svg.text("heading", 16, 27, svg.shorten(wording.label(condition), 15, room)),
     svg.text("heading end {tone}", width - 16, 27, standing),
     svg.text("quiet", 16, 46, facts),
   ])

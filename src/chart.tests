@@ -1,4 +1,5 @@
 import ./samples { barge, barge_from, barge_json, barge_plan_json, other_sterns, plan_json }
+import ./stages
 import ./svg { Point }
 
 fn chart_of(plan_json: Str, vessel: Ship = barge()) -> Text {
@@ -181,4 +182,88 @@ test "a card's weights and buoyancy are its own step's, on one scale" {
     y = height_at(polylines(card, class)[0], stern.x + (bow.x - stern.x) * metres / 100)
     expect ((stern.y - y) / pixels_per_tonne - expected).abs() < 1
   }
+}
+
+fn staged_chart(plan_json: Str, vessel: Ship = barge()) -> Text {
+  loading = plan.parse_plan(plan_json, vessel.holds)
+  chart(vessel, loading, stages.study_stages(vessel, loading))
+}
+
+// main.tests has the printed report of this plan, in salt water.
+fn shift_forward() -> Text {
+  staged_chart(plan_json([
+    `"Aft": 4000, "Middle": 3000, "Fore": 500`,
+    `"Aft": 2000, "Middle": 7000, "Fore": 4000`,
+  ]))
+}
+
+test "each part-way row has its bars and its card, in the table's order" {
+  drawing = shift_forward()
+  labels: List<Text> = [
+    "1. Load",
+    "Step 2 part-way: Aft, Middle done",
+    "Step 2 part-way: Middle done",
+    "2. Load",
+  ]
+  expect cards(drawing).flat_map(card => texts(card, "heading")) == labels
+  expect cards(drawing).map(card => card.starts_with(" worst")) == [false, true, false, false]
+  expect cards(drawing).map(card => card.count("class='curve")) == [2, 2, 0, 2]
+  expect cards(drawing)[2].contains("This stage is unsolved")
+
+  bars = drawing.cut_text("<rect class='lightship'").0
+  expect texts(bars, "strong") == ["Step 2 part-way: Aft, Middle do…"]
+  expect texts(bars, "") == [labels[0], labels[2], labels[3]]
+  expect bars.count("<rect class='bending' x='260'") == 3 and bars.count(">UNSOLVED<") == 1
+}
+
+test "a part-way card marks only its done holds, and the step's card marks all its changes" {
+  marked = cards(shift_forward()).map(card => {
+    card.lines()
+      .filter(line => line.contains(" changed'"))
+      .map(line => Text(line.trim_prefix("<g><title>").cut('<').0))
+      .join(" and ")
+  })
+
+  expect marked == [
+    "",
+    "Aft: 2,000 t and Middle: 7,000 t",
+    "Middle: 7,000 t",
+    "Aft: 2,000 t and Middle: 7,000 t and Fore: 4,000 t",
+  ]
+}
+
+// The middle alone goes far past the limits, which would otherwise set the scale.
+test "the shared scales take in a stage's curves" {
+  drawing = staged_chart(plan_json(["", `"Aft": 3000, "Middle": 10000, "Fore": 3000`]))
+  all_cards = cards(drawing)
+  expect all_cards.size == 4 and all_cards[1].contains("OVER LIMIT")
+  area = area_of(tags(all_cards[1], "rect class='forbidden'")[1])
+  expect polylines(all_cards[1], "curve bending")[0].all(point => point.y < area.bottom())
+  expect polylines(all_cards[1], "limit")[1][0].y == polylines(all_cards[3], "limit")[1][0].y
+  expect polylines(all_cards[1], "limit")[3][0].y == polylines(all_cards[3], "limit")[3][0].y
+}
+
+test "the chart names the worst stage in full, and gives each step's best order" {
+  drawing = staged_chart(samples.bulker_plan_json, ship.parse_ship(samples.bulker_json))
+  expect texts(drawing, "lead") == [
+    "Worst step: 3, First pour in 1, part-way with Hold 1 done.",
+    "Worst point: hogging of 86,031 t·m at 128.3 m is 84.4% of the limit there, 101,960 t·m.",
+  ]
+  expect texts(drawing.replace("&#39;", "'"), "note").filter(note => note.contains("order")) == [
+    "Step 3's best order peaks part-way at 25.2%: Fore peak, Fore ballast, Hold 1.",
+    "Step 4's best order peaks part-way at 65.2%: Aft ballast, Hold 5.",
+    "Step 5's best order peaks part-way at 62.2%: Hold 3, Aft ballast, Fore ballast.",
+    "Step 7's best order peaks part-way at 33.3%: Hold 4, Aft ballast.",
+    "Step 9's best order peaks part-way at 27.5%: Hold 1, Hold 4.",
+  ]
+}
+
+test "a long best order is wrapped, and none of it is lost" {
+  var wordy = barge()
+  for edit hold in wordy.holds { hold.name = "{hold.name}{" double bottom".repeat(10)}" }
+  names = wordy.holds.map(hold => hold.name)
+  manifest = "\"{names[0]}\": 1500, \"{names[1]}\": 7000, \"{names[2]}\": 2000"
+  notes = texts(staged_chart(plan_json(["", manifest]), wordy), "note")
+  expect notes.all(note => svg.text_width(note, 12) <= content_width)
+  expect notes.join(" ").ends_with(": {names[0]}, {names[2]}, {names[1]}.")
 }

@@ -1,4 +1,4 @@
-// The top of the chart: a pair of bars for each step, for its shares of the limits.
+// The top of the chart: a pair of bars for each row of the report, for its shares of the limits.
 import markup
 import ./strain { Strain }
 import ./study { Study }
@@ -28,7 +28,7 @@ pub fn overview(study: Study, width: F64) -> Html {
   drawing.add(grid(scale, row_top(study.conditions.size)))
   for index, condition in study.conditions {
     top = row_top(index)
-    name = svg.shorten("{condition.number}. {condition.step.name}", 12, names_width - 24)
+    name = svg.shorten(wording.label(condition), 12, names_width - 24)
     drawing.add(svg.text(if closest?.index == index { "strong" } else { "" }, 16, top + 18, name))
     if condition.outcome is :solved(solution) {
       drawing.add(bar("shear", solution.worst_shear, scale, top + 3))

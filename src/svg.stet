@@ -1,6 +1,7 @@
 // The shapes, text and scales that the chart is drawn with. All sizes are in pixels.
 import markup
 import unicode
+import unicode/wrapping
 
 pub data Point { x: F64, y: F64 }
 pub data Rect { left: F64, top: F64, width: F64, height: F64 }
@@ -77,6 +78,13 @@ pub fn shorten(words: Str, font_size: F64, width: F64) -> Text {
   "{kept}…"
 }
 
+// Breaks a sentence into lines that fit. Only a word that's wider than a whole line is cut short.
+pub fn wrap(words: Str, font_size: F64, width: F64) -> List<Text> {
+  wrapping
+    .at_spaces(words, width, word => text_width(word, font_size))
+    .map(line => shorten(line, font_size, width))
+}
+
 test "ticks are round, and fall inside the scale" {
   expect Scale { low: -130, high: 90, start: 110, end: 0 }.ticks(20) == [-100, -50, 0, 50]
   expect Scale { low: 0, high: 180, start: 0, end: 360 }.ticks(40)
@@ -86,4 +94,8 @@ test "ticks are round, and fall inside the scale" {
 test "a long name is cut to fit" {
   expect shorten("Hold 1", 10, 40) == "Hold 1"
   expect shorten("Fore ballast", 10, 40) == "Fore …"
+}
+
+test "a long sentence is wrapped to fit" {
+  expect wrap("Aft, Fore ballast, Forepeaktank.", 10, 62) == ["Aft, Fore", "ballast,", "Forepeakt…"]
 }

@@ -2,7 +2,7 @@
 import ./girder
 import ./ship { Name, Ship }
 import ./strain { Strain }
-import ./study { BestOrder, Study, Unsolved, Verdict }
+import ./study { BestOrder, Condition, Study, Unsolved, Verdict }
 import ./units { Metres }
 
 // Rounds a result to the places that mean something at its size.
@@ -88,6 +88,14 @@ pub fn describe_closest_step(study: Study, index: Size) -> Text {
   closest = study.conditions[index]
   stage = if closest.progress is :part_way(done) { ", {describe_stage(done)}" } else { "" }
   "{worst}: {closest.number}, {closest.step.name}{stage}"
+}
+
+// What the chart calls a row. The end of this may be cut off, so it says "part-way" early.
+pub fn label(row: Condition) -> Text {
+  match row.progress {
+    :part_way(done) => "Step {row.number} part-way: {done.join(", ")} done"
+    :finished(_) => "{row.number}. {row.step.name}"
+  }
 }
 
 fn describe_stage(done: [Name]) -> Text { "part-way with {done.join(", ")} done" }
