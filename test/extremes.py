@@ -9,12 +9,12 @@ from xml.etree import ElementTree
 SVG = "{http://www.w3.org/2000/svg}"
 
 
-def study(ship, plan):
+def study(ship, plan, *options):
     """Returns the report, after checking that the exit code and the chart agree with it."""
     for name, value in [("ship.json", ship), ("plan.json", plan)]:
         with open(name, "w") as file:
             json.dump(value, file)
-    command = [os.environ["PROGRAM"], "ship.json", "plan.json", "--svg", "chart.svg"]
+    command = [os.environ["PROGRAM"], "ship.json", "plan.json", "--svg", "chart.svg", *options]
     run = subprocess.run(command, capture_output=True, encoding="utf-8", timeout=120)
     assert run.stderr == "", (run.stderr, ship, plan)
     fails = "OVER LIMIT" in run.stdout or "UNSOLVED" in run.stdout
@@ -22,10 +22,11 @@ def study(ship, plan):
 
     chart = ElementTree.parse("chart.svg")
     cards = [rect for rect in chart.iter(SVG + "rect") if rect.get("class").startswith("card")]
-    assert len(cards) == len(plan["steps"])
+    assert len(cards) == len(plan["steps"]) + run.stdout.count("(part-way)")
     words = " ".join(text.text for text in chart.iter(SVG + "text"))
     for line in run.stdout.splitlines():
         assert not line.startswith("Worst") or line in words, line
+        assert "part-way " not in line and " order " not in line or line in words, line
     with open("chart.svg", encoding="utf-8") as file:
         source = file.read()
     assert "NaN" not in source and "Infinity" not in source, (ship, plan)
@@ -57,6 +58,15 @@ def large_ship():
     ]
     assert "Every step is within the limits." in study(ship, {"name": "Long", "steps": steps})
 
+    # Ten changes are the most that a step may have, and give it 1,022 stages. With fewer weights
+    # there are fewer strips, which keeps this quick.
+    ship["lightship"] = ship["lightship"][:10]
+    emptied = [f"{i}" for i in range(5, 100, 10)]
+    steps[1] = {"name": "Empty ten", "manifest": steps[0]["manifest"] | dict.fromkeys(emptied, 0)}
+    report = study(ship, {"name": "Wide", "steps": steps[:2]}, "--stages")
+    [order] = [line for line in report.splitlines() if "best order" in line]
+    assert sorted(order.split(": ")[1].rstrip(".").split(", ")) == sorted(emptied), order
+
 
 def odd_ship(rng):
     stern, bow = sorted(rng.sample([-2000, -0.001, 0, 0.001, 0.004, 100, 2000], 2))
@@ -85,7 +95,13 @@ def odd_ship(rng):
         ],
     }
     steps = [{"name": "Load", "manifest": {"Hold": mass}} for mass in [0, rng.choice(masses)]]
-    study(ship, {"name": "Odd", "water_density": rng.choice([1e-9, 1, 2]), "steps": steps})
+    plan = {"name": "Odd", "water_density": rng.choice([1e-9, 1, 2]), "steps": steps}
+    study(ship, plan)
+
+    # If the other hold fills first, that stage can weigh twice what a manifest may.
+    ship["holds"].append(span("Other"))
+    steps.append({"name": "Shift", "manifest": {"Other": rng.choice(masses)}})
+    study(ship, plan, "--stages")
 
 
 large_ship()
