@@ -38,13 +38,18 @@ fn save_chart(options: Options, file: cli.File, drawing: Str) {
   io.save_or_print(file.path(), add => add(drawing))
 }
 
+fn judge(vessel: ship.Ship, loading: plan.Plan, with_stages: Bool) -> study.Study {
+  claim if succeeds and with_stages { result == stages.study_stages(vessel, loading) }
+  claim if not with_stages { succeeds and result == study.study_plan(vessel, loading) }
+
+  if with_stages { stages.study_stages(vessel, loading) } else { study.study_plan(vessel, loading) }
+}
+
 // Returns whether every step is within the limits.
 fn run(options: Options) -> Bool {
   claim if succeeds {
-    if options.stages {
-      any stages.study_stages(_, _) returned studied { result == studied.is_safe() }
-    } else {
-      any study.study_plan(_, _) returned studied { result == studied.is_safe() }
+    any judge(_, _, with_stages) returned studied {
+      with_stages == options.stages and result == studied.is_safe()
     }
   }
 
@@ -56,12 +61,8 @@ fn run(options: Options) -> Bool {
     fail Failure.bad_input("in the plan's file, {e.message}")
   }
 
-  results = if options.stages {
-    stages.study_stages(vessel, loading) catch Invalid(e) {
-      fail Failure.bad_input("in the plan's file, {e.message}")
-    }
-  } else {
-    study.study_plan(vessel, loading)
+  results = judge(vessel, loading, options.stages) catch Invalid(e) {
+    fail Failure.bad_input("in the plan's file, {e.message}")
   }
 
   if options.svg is some(file) {
