@@ -11,7 +11,11 @@ pub type Count = Int where 0 <= it <= max_changes
 // `changed_holds`.
 pub type Done = Int where 0 <= it < 1 << max_changes
 
-pub fn all_done(count: Count) -> Done { (1 << count) - 1 }
+pub fn all_done(count: Count) -> Done {
+  claim every change in 0..max_changes { is_done(result, change) == (change < count) }
+
+  (1 << count) - 1
+}
 
 pub fn is_done(done: Done, change: Int) -> Bool {
   require 0 <= change < max_changes
@@ -21,8 +25,24 @@ pub fn is_done(done: Done, change: Int) -> Bool {
 
 pub fn with_done(done: Done, change: Int) -> Done {
   require 0 <= change < max_changes
+  claim every other in 0..max_changes {
+    is_done(result, other) == (is_done(done, other) or other == change)
+  }
+
+  claim if not is_done(done, change) { result > done }
 
   done | (1 << change)
+}
+
+// The numbers from 0 to `all_done` are just the ways to have done some of `count` changes.
+pub proof fn bits_decide(done: Done, count: Count) {
+  claim (done <= all_done(count)) == every change in 0..max_changes {
+    if is_done(done, change) { change < count }
+  }
+
+  claim (done == all_done(count))
+    == every change in 0..max_changes { is_done(done, change) == (change < count) }
+  claim (done == 0) == every change in 0..max_changes { not is_done(done, change) }
 }
 
 // The holds whose tonnes differ from the step before, in the ship's order.

@@ -30,6 +30,8 @@ pub spec fn is_no_worse(strain: Strain, than: Strain) -> Bool {
 
 // Whether this has a larger share than `other`.
 pub fn Strain.exceeds(self, other: Strain) -> Bool {
+  claim result == not is_no_worse(self, other)
+
   i128(@load) * other.limit > i128(other.load) * @limit
 }
 
