@@ -1,47 +1,144 @@
 // Judges the ship part-way through each step, as well as at its end.
 import parallel
-import ./changes { Done }
+import ./changes { Done, all_done, done_holds }
 import ./orders { Solved }
 import ./plan { Plan, Step }
 import ./ship { Name, Ship }
+import ./strain { is_no_worse }
 import ./study { BestOrder, Condition, Study }
 
 // Above each step's end, the study has its worst solved stage and its first unsolved one. The other
 // stages are judged but not kept. Fails if a step has too many changes.
 pub fn study_stages(ship: Ship, plan: Plan) -> Study {
+  // The harm that must never happen: a plan is called safe, and a step's end or any stage isn't.
+  claim if succeeds and result.is_safe() {
+    study.study_plan(ship, plan).is_safe() and every index in 0..plan.steps.size {
+      changed = changes_of(ship, plan, index)
+      changed.size <= 10 and every done in 1..all_done(changed.size) {
+        passes(judge_stage(ship, plan, index, done_holds(changed, done)))
+      }
+    }
+  }
+
+  // Each row has the figures of its step's end, or those that its load gets as a step of its own.
+  claim if succeeds {
+    every row in result.conditions {
+      1 <= row.number <= plan.steps.size and match row.progress {
+        :part_way(done) => row == judge_stage(ship, plan, row.number - 1, done)
+        :finished(_) => row.step == plan.steps[row.number - 1]
+          and row.outcome == study.study_plan(ship, plan).conditions[row.number - 1].outcome
+      }
+    }
+  }
+
   changes.check_counts(ship.holds, plan)
   ends = study.study_plan(ship, plan)
 
-  var conditions = List<Condition>()
-  for index in 0..plan.steps.size { conditions.append(step_rows(ship, plan, ends, index)) }
+  rows = List.filled_by(plan.steps.size, index => step_rows(ship, plan, ends, index))
+  conditions = rows.flat_map(of_step => of_step)
+  prove every of_step in rows {
+    every row in of_step { conditions.has(row) }
+  }
+
+  prove if conditions.all(row => passes(row)) {
+    every index in 0..plan.steps.size {
+      rows[index].all(row => passes(row)) and passes(ends.conditions[index])
+    }
+  }
+
   Study { ..ends, conditions }
 }
 
 fn step_rows(ship: Ship, plan: Plan, ends: Study, index: Size) -> List<Condition> {
+  require index < plan.steps.size and index < ends.conditions.size
+  require ends.conditions[index].progress is :finished(_)
+  claim changes_of(ship, plan, index).size <= changes.max_changes
+  claim if result.all(row => passes(row)) {
+    holds = changes_of(ship, plan, index)
+    passes(ends.conditions[index]) and every done in 1..all_done(holds.size) {
+      passes(judge_stage(ship, plan, index, done_holds(holds, done)))
+    }
+  }
+
+  claim every row in result {
+    match row.progress {
+      :part_way(done) => row.number == index + 1 and row == judge_stage(ship, plan, index, done)
+      :finished(_) => row == Condition { ..ends.conditions[index], progress: row.progress }
+    }
+  }
+
   end = ends.conditions[index]
-  changed = changes.changed_holds(ship.holds, plan.step_before(index), plan.steps[index])
+  changed = changes_of(ship, plan, index)
   if changed.size < 2 { return [end] }
 
   stages = changes.stages(changed.size)
   conditions =
-    parallel.map(stages, done => judge_stage(ship, plan, index, changes.done_holds(changed, done)))
+    parallel.map(stages, done => judge_stage(ship, plan, index, done_holds(changed, done)))
+  prove every done in 1..all_done(changed.size) {
+    if judge_stage(ship, plan, index, done_holds(changed, done)) returns stage {
+      conditions.has(stage)
+    }
+  } by {
+    prove stages.has(done)
+    spec i = stages.find(done) else 0
+    prove stages[i] == done
+  }
+
   order = best_order(changed, stages, conditions)
-  shown(Study { ..ends, conditions }) + [Condition { ..end, progress: :finished(order) }]
+  judged = Study { ..ends, conditions }
+  var rows = shown(judged)
+  spec part_way = rows
+  prove if part_way.all(row => passes(row)) { judged.conditions.all(stage => passes(stage)) }
+  rows.push(Condition { ..end, progress: :finished(order) })
+  prove if rows.all(row => passes(row)) { part_way.all(row => passes(row)) }
+  prove if rows.all(row => passes(row)) {
+    every done in 1..all_done(changed.size) {
+      if judge_stage(ship, plan, index, done_holds(changed, done)) returns stage { passes(stage) }
+    }
+  }
+
+  rows
 }
 
-fn judge_stage(ship: Ship, plan: Plan, index: Size, done: [Name]) -> Condition {
-  load = changes.part_way(plan.step_before(index), plan.steps[index], done)
-  Condition { ..judge_alone(ship, plan, load), number: index + 1, progress: :part_way(copy done) }
+fn changes_of(ship: Ship, plan: Plan, index: Size) -> List<Name> {
+  changes.changed_holds(ship.holds, plan.step_before(index), plan.steps[index])
 }
 
 // A stage is studied as a plan of one step, so that it can't be judged differently from a step.
-fn judge_alone(ship: Ship, plan: Plan, load: Step) -> Condition {
-  alone = Plan { name: plan.name, water_density: plan.water_density, steps: [load] }
-  study.study_plan(ship, alone).conditions[0]
+fn judge_stage(ship: Ship, plan: Plan, index: Size, done: [Name]) -> Condition {
+  claim result.number == index + 1 and result.progress is :part_way(holds) and holds == done
+  claim result.step == changes.part_way(plan.step_before(index), plan.steps[index], done)
+  claim result.outcome == study.study_plan(ship, alone(plan, result.step)).conditions[0].outcome
+
+  load = changes.part_way(plan.step_before(index), plan.steps[index], done)
+  judged = study.study_plan(ship, alone(plan, load)).conditions[0]
+  Condition { ..judged, number: index + 1, progress: :part_way(copy done) }
+}
+
+fn alone(plan: Plan, step: Step) -> Plan {
+  claim result.steps == [step] and identical(result.water_density, plan.water_density)
+
+  Plan { name: plan.name, water_density: plan.water_density, steps: [step] }
 }
 
 // `stages` has all of one step's stages, in their order.
 fn shown(stages: Study) -> List<Condition> {
+  claim every row in result { stages.conditions.has(row) }
+  claim if result.all(row => passes(row)) { stages.conditions.all(stage => passes(stage)) }
+
+  // If any stage is over a limit, or unsolved, then so is one that's shown.
+  claim every stage in stages.conditions {
+    stage.verdict() == :within_limits or result.any(row => row.verdict() == stage.verdict())
+  }
+
+  // No solved stage has a larger share than the first that's shown.
+  claim every stage in stages.conditions {
+    if stage.outcome is :solved(solution) {
+      result.first()?.outcome is some(:solved(first))
+        and is_no_worse(solution.worst(), first.worst())
+    }
+  }
+
   var rows = List<Condition>()
   if stages.closest() is some(worst) { rows.push(stages.conditions[worst.index]) }
   if stages.conditions.first_where(stage => stage.verdict() == :unsolved) is some(unsolved) {
@@ -60,4 +157,11 @@ fn best_order(changed: [Name], stages: [Done], conditions: [Condition]) -> BestO
 
   order = orders.best_order(changed.size, solved) else return :none_stays_solved
   :found(holds: order.changes.map(change => changed[change]), peak: order.peak)
+}
+
+// It's solved, and neither of its worst points is over its limit.
+spec fn passes(condition: Condition) -> Bool {
+  condition.outcome is :solved(solution)
+    and solution.worst_shear.load <= solution.worst_shear.limit
+    and solution.worst_bending.load <= solution.worst_bending.limit
 }

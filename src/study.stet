@@ -54,6 +54,8 @@ pub fn study_plan(ship: Ship, plan: Plan) -> Study {
   // Each step's own cargo is what's spread, and the ship floats on sections that the table gives.
   claim every i, condition in result.conditions {
     condition.step == plan.steps[i]
+      and condition.number == i + 1
+      and condition.progress == :finished(none)
       and strips.lies_evenly(condition.weight, ship.lightship + plan.steps[i].cargo, result.cuts)
   }
 
