@@ -84,7 +84,7 @@ fn step_rows(ship: Ship, plan: Plan, ends: Study, index: Size) -> List<Condition
     prove stages[i] == done
   }
 
-  order = best_order(changed, stages, conditions)
+  order = best_order(changed, solved_stages(stages, conditions))
   judged = Study { ..ends, conditions }
   var rows = shown(judged)
   spec part_way = rows
@@ -149,12 +149,27 @@ fn shown(stages: Study) -> List<Condition> {
 }
 
 // `conditions` has one for each of the `stages`.
-fn best_order(changed: [Name], stages: [Done], conditions: [Condition]) -> BestOrder {
+fn solved_stages(stages: [Done], conditions: [Condition]) -> Solved {
+  require stages.size == conditions.size
+  claim every i, condition in conditions {
+    if condition.outcome is :solved(_) { result.has(stages[i]) }
+  }
+
+  claim every done, worst in result {
+    any i, condition in conditions {
+      stages[i] == done and condition.outcome is :solved(solution) and worst == solution.worst()
+    }
+  }
+
   var solved = Solved()
   for i, condition in conditions {
     if condition.outcome is :solved(solution) { solved[stages[i]] = solution.worst() }
   }
 
+  solved
+}
+
+fn best_order(changed: [Name], solved: Solved) -> BestOrder {
   order = orders.best_order(changed.size, solved) else return :none_stays_solved
   :found(holds: order.changes.map(change => changed[change]), peak: order.peak)
 }

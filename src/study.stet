@@ -67,6 +67,16 @@ pub fn study_plan(ship: Ship, plan: Plan) -> Study {
     }
   }
 
+  // A step's figures depend on its own weight, and not on the other steps.
+  claim every condition in result.conditions {
+    condition.outcome == solve(
+      Hull(ship, result.cuts, plan.water_density),
+      result.cuts,
+      result.limits,
+      condition.weight,
+    )
+  }
+
   // A step's worst points come from its own curves, and from the limits at the same cuts.
   claim result.limits == result.cuts.map(cut => strain.limit_at(ship.limits, cut))
   claim every condition in result.conditions {
