@@ -29,10 +29,22 @@ pub fn best_order(count: Count, solved: Solved) -> Order? {
   // Any order peaks at one of the stages, so this tries each as a ceiling.
   var best: Order? = none
   for _, peak in solved {
-    invariant if best is some(order) { order.changes == first_order(count, solved, order.peak) }
-    invariant every stage, worst in solved {
-      if not _rest.has(stage) and first_order(count, solved, worst) is not none {
-        best is some(order) and is_no_worse(order.peak, worst)
+    invariant if best is some(order) {
+      is_order(order.changes, count)
+        and stays_within(order.changes, solved, order.peak)
+        and every other: [Int] {
+          if is_order(other, count) and stays_within(other, solved, order.peak) {
+            comes_first(order.changes, other)
+          }
+        }
+    }
+
+    invariant every stage: Done, other: [Int] {
+      if solved.get(stage) is some(tried)
+          and not _rest.has(stage)
+          and is_order(other, count)
+          and stays_within(other, solved, tried) {
+        best is some(order) and is_no_worse(order.peak, tried)
       }
     }
 
@@ -51,11 +63,11 @@ pub fn best_order(count: Count, solved: Solved) -> Order? {
     spec stage = hardest_stage(other, solved, ceiling, other.size - 1)
     spec worst = solved[stage]
     prove stays_within(other, solved, worst)
-    prove first_order(count, solved, worst) is not none
+    prove best is not none
     if best is some(order) {
       prove is_no_worse(order.peak, worst)
-      prove is_no_worse(order.peak, ceiling)
-      if is_no_worse(ceiling, order.peak) { prove stays_within(other, solved, order.peak) }
+      shares_chain(order.peak, worst, ceiling)
+      if is_no_worse(ceiling, order.peak) { higher_ceiling(other, solved, ceiling, order.peak) }
     }
   }
 

@@ -98,3 +98,17 @@ proof fn same_start(order: [Int], other: [Int], size: Int) {
 
   if size > 0 { same_start(order, other, size - 1) }
 }
+
+proof fn higher_ceiling(order: [Int], solved: Solved, low: Strain, high: Strain) {
+  require stays_within(order, solved, low) and is_no_worse(low, high)
+  claim stays_within(order, solved, high)
+
+  prove every size in 1..order.size { is_within(done_after(order, size), solved, high) } by {
+    shares_chain(solved[done_after(order, size)], low, high)
+  }
+}
+
+proof fn shares_chain(low: Strain, middle: Strain, high: Strain) {
+  require is_no_worse(low, middle) and is_no_worse(middle, high)
+  claim is_no_worse(low, high)
+}
