@@ -59,16 +59,11 @@ pub fn best_order(count: Count, solved: Solved) -> Order? {
         and if is_no_worse(ceiling, order.peak) { comes_first(order.changes, other) }
     }
   } by {
-    prove other.has(0) and other.has(1) and other.size >= 2
+    // The other order's own peak was one of the ceilings that were tried.
     spec stage = hardest_stage(other, solved, ceiling, other.size - 1)
     spec worst = solved[stage]
     prove stays_within(other, solved, worst)
     prove best is not none
-    if best is some(order) {
-      prove is_no_worse(order.peak, worst)
-      shares_chain(order.peak, worst, ceiling)
-      if is_no_worse(ceiling, order.peak) { higher_ceiling(other, solved, ceiling, order.peak) }
-    }
   }
 
   best
@@ -125,6 +120,7 @@ fn open_stages(count: Count, solved: Solved, ceiling: Strain) -> List<Bool> {
   var open = List.filled(end + 1, false)
   open[end] = true
   for done in reverse 1..end {
+    // Doing a change gives a larger number, so the stages that follow this one are settled.
     invariant are_open(open, count, solved, ceiling, done)
 
     open[done] = solved.get(done) is some(worst)

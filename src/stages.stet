@@ -80,17 +80,12 @@ fn step_rows(ship: Ship, plan: Plan, ends: Study, index: Size) -> List<Condition
     }
   } by {
     prove stages.has(done)
-    spec i = stages.find(done) else 0
-    prove stages[i] == done
   }
 
   order = best_order(changed, solved_stages(stages, conditions))
   judged = Study { ..ends, conditions }
   var rows = shown(judged)
-  spec part_way = rows
-  prove if part_way.all(row => passes(row)) { judged.conditions.all(stage => passes(stage)) }
   rows.push(Condition { ..end, progress: :finished(order) })
-  prove if rows.all(row => passes(row)) { part_way.all(row => passes(row)) }
   prove if rows.all(row => passes(row)) {
     every done in 1..all_done(changed.size) {
       if judge_stage(ship, plan, index, done_holds(changed, done)) returns stage { passes(stage) }

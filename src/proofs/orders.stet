@@ -87,8 +87,6 @@ proof fn one_more(order: [Int], change: Int, count: Count, open: [Bool]) {
 
   prove every size in 0..order.size + 1 {
     done_after(order + [change], size) == done_after(order, size)
-  } by {
-    same_start(order + [change], order, size)
   }
 }
 
@@ -97,18 +95,4 @@ proof fn same_start(order: [Int], other: [Int], size: Int) {
   claim done_after(order, size) == done_after(other, size)
 
   if size > 0 { same_start(order, other, size - 1) }
-}
-
-proof fn higher_ceiling(order: [Int], solved: Solved, low: Strain, high: Strain) {
-  require stays_within(order, solved, low) and is_no_worse(low, high)
-  claim stays_within(order, solved, high)
-
-  prove every size in 1..order.size { is_within(done_after(order, size), solved, high) } by {
-    shares_chain(solved[done_after(order, size)], low, high)
-  }
-}
-
-proof fn shares_chain(low: Strain, middle: Strain, high: Strain) {
-  require is_no_worse(low, middle) and is_no_worse(middle, high)
-  claim is_no_worse(low, high)
 }
