@@ -51,3 +51,5 @@ None.
 - In the chart's side view, the table's last draught stands in for the deck. Each hold is drawn in the
   highest row where it overlaps no earlier one in the file, and none is marked as changed in step 1.
 - A part-way card marks only its done holds as changed, and its step's own card marks all the changes.
+- The chart lists the report's sentences on stages and best orders under the bars. A long one is wrapped,
+  and only a word that's wider than a whole line is cut short.

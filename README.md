@@ -20,6 +20,26 @@ input, and 3 if the chart or the report couldn't be written.
 It's for study, and doesn't replace an approved loading computer. It takes the water as still and the
 hull as rigid, and ignores heel and the height of the centre of gravity, which matters at a steep tilt.
 
+## Part-way through a step
+Pumps lag the loader, so a step can strain the hull more on the way than at its end. `--stages` judges
+that too. A step's **changes** are the holds whose tonnes differ from the step before, and step 1 has
+none. A **stage** has some of them done, but not none or all, and the rest as before. Every stage is
+judged just as a step with that load would be. **Half-done changes aren't tried:** a hold is either as it
+was or as it will be, so a load in between could be worse than any that's reported.
+
+    tmp/main examples/bulker.json examples/bulker-plan.json --stages
+
+Above a step's row, the report then has `(part-way)` rows for its worst solved stage and its first
+unsolved one, and the chart has their bars and cards. Both also give the step's **best order**, which
+does its changes one at a time, through solved stages only, and peaks lowest among those stages:
+
+    Step 3 is worst part-way with Hold 1 done.
+    Step 3's best order peaks part-way at 25.2%: Fore peak, Fore ballast, Hold 1.
+
+A step counts as over a limit, or as unsolved, if its end or any stage is, even when its best order is
+within the limits. The plan's worst point may be at a stage. Each change doubles the work, so a step
+with more than 10 is refused as bad input, and has to be split.
+
 ## The two files
 Both are JSON, in metres and tonnes. Positions rise toward the bow, from any origin.
 examples/barge.json and examples/barge-plan.json are short ones to start from.
@@ -61,13 +81,24 @@ Proved, for every run that finishes:
   the bending forward of midships, and that's the bending that the next points set against the limits.
 - The worst point, of a step or of all the solved steps, has the largest share of its local limit, at
   the cuts and between them. Limits are rounded down for this, and bending between cuts is rounded up.
-- Of equal shares, it's the earliest step, then shear before bending, then the furthest aft.
-- A plan counts as safe just when every step is solved and no worst point is over its limit. Then no
-  step's shear or bending is beyond the table of limits at any place, however slightly.
+- Of equal shares, it's the report's higher row, then shear before bending, then the furthest aft.
+- Without `--stages`, a plan counts as safe just when every step is solved and no worst point is over its
+  limit. Then no step's shear or bending is beyond the table of limits at any place, however slightly.
 - The verdict is "Every step is within the limits" just when the plan is safe, and once a plan is
   studied, the program exits with 0 only if it's safe.
 
-Checked on every step, with a proof that no solved step escapes the check:
+Proved of `--stages`, likewise:
+- A step's changes are just the holds whose tonnes differ, and every choice of some but not all of them
+  is judged. A stage's done holds have their new tonnes, and the rest have their old ones.
+- A stage's figures are exactly those of a plan that has its load as the only step. No step's figures
+  depend on the other steps, so the points above about a step hold for a stage too.
+- A plan counts as safe only if it does without `--stages`, and every stage, shown or not, is solved and
+  within the limits.
+- Given the worst point of each solved stage, the search for the best order finds one whenever any order
+  stays solved. It does every change once, no order that stays solved peaks lower, and of equal orders
+  it's the first. Passing it a step's stages, and naming the holds in its answer, are only tested.
+
+Checked on every step and stage, with a proof that no solved step escapes the check:
 - Shear and bending return to zero at both ends, within the tolerance.
 - The draughts at both ends are no deeper than the table.
 - Each strip's buoyancy is what the table gives at its middle, at the step's draughts, to within 1 mm
@@ -78,6 +109,10 @@ Only tested:
 - That a step which can float is solved, and the reason given for one that isn't. The search for the
   waterline is in floating point. It's compared with the formulas for a box, and at every cut with a
   plain integration of generated hulls, from any origin.
+- Which stages get a row, and so that the plan's worst point is the worst of those not shown too. That
+  and the best order are compared with typing out every stage as a step, and trying every order.
+- How the verdict counts steps, and the refusal of more than 10 changes.
 - Reading the files and refusing bad ones, and that the chart never replaces an input.
 - All that's printed or drawn, including that the chart shows every step and the report's worst point.
 - That no input crashes it. A ship with 1,000 weights, 100 holds and 200 steps takes about 10 seconds.
+  With `--stages`, each step of 10 changes adds about 25 seconds for that ship on four cores.
