@@ -1,7 +1,10 @@
 # Notes
 
 ## Open questions about the spec
-None.
+- With `--from N`, should the report say which earlier step fails the plan? It's to speak only of step N
+  and later, but rules 5 and 8 forbid calling a plan safe while any step is at fault. So the verdict, its
+  counts and the exit code are the whole plan's, and a report can fail with no row flagged. For now, the
+  chart's bars show that step, and so does a run without `--from`.
 
 ## Rules that must always hold
 1. The cargo that's spread along the hull adds up exactly to the manifest, and lies in its own hold.
@@ -9,13 +12,16 @@ None.
 3. Shear and bending return to zero at both ends within the tolerance, or the step is unsolved.
 4. The worst point is the one with the largest share of its own local limit, not the largest load.
 5. A plan is never called safe if a step is over a limit or unsolved, however small the excess. But an
-   excess is only seen as closely as the strips give the loads.
+   excess is only seen as closely as the strips give the loads. Steps before `--from` count too.
 6. The ship is never floated on sections that the table doesn't give, and its buoyancy is what the
    table gives at the reported draughts.
-7. The chart shows every step, and marks the same worst point as the printed report.
+7. The chart shows every step, and marks the same worst point as the printed report. A step before
+   `--from` has only its bars.
 8. With `--stages`, a plan is never called safe if any stage, shown or not, is over a limit or unsolved.
 9. A step's best order does every change once, and no order that stays solved peaks lower.
 10. A stage's figures are exactly those that its load gets as a step of its own.
+11. A row has the same number and figures with `--from` as without it.
+12. With `--from N`, the worst point is the worst of step N and those after it.
 
 ## Other rules
 - A ship has one set of limits. To try those for harbour and for sea, run with two ship files.
@@ -53,3 +59,7 @@ None.
 - A part-way card marks only its done holds as changed, and its step's own card marks all the changes.
 - The chart lists the report's sentences on stages and best orders under the bars. A long one is wrapped,
   and only a word that's wider than a whole line is cut short.
+- With `--from`, the report says "Worst solved step" only if one of its own rows is unsolved.
+- With `--from`, the bars and the cards keep the whole plan's scales. Earlier bars, part-way ones too, are
+  faded and marked "done", but a share that's over its limit, or "UNSOLVED", stays in full red.
+- If the chart's title is too long, the names are cut short, and never its "from step N".
