@@ -135,7 +135,7 @@ fn shown(stages: Study) -> List<Condition> {
   }
 
   var rows = List<Condition>()
-  if stages.closest() is some(worst) { rows.push(stages.conditions[worst.index]) }
+  if stages.closest_from(1) is some(worst) { rows.push(stages.conditions[worst.index]) }
   if stages.conditions.first_where(stage => stage.verdict() == :unsolved) is some(unsolved) {
     rows.push(unsolved)
   }

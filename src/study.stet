@@ -10,13 +10,21 @@ import ./strain { Strain, find_worst, is_no_worse }
 import ./strips { Cuts }
 import ./units { Tonnes }
 
-// `limits` has a row for each cut, and `conditions` has the rows of the report.
-pub data Study { cuts: Cuts, limits: List<Limit>, conditions: List<Condition> }
+// `limits` has a row for each cut, and `conditions` has the rows of the whole plan. The report
+// starts at `first_step`, but the earlier rows still count toward whether the plan is safe.
+pub data Study {
+  cuts: Cuts,
+  limits: List<Limit>,
+  conditions: List<Condition>,
+  first_step: StepNumber = 1,
+}
+
+pub type StepNumber = Int where it >= 1
 
 // The ship after the step with this `number`, or part-way through it. `step` has what's aboard
 // then, and `weight` is the lightship and that cargo together, on each strip.
 pub data Condition {
-  number: Int,
+  number: StepNumber,
   progress: Progress,
   step: Step,
   weight: List<Tonnes>,
@@ -32,7 +40,7 @@ pub type Unsolved = cannot_float(CannotFloat) | unbalanced(Residue)
 
 pub data Solution { afloat: Afloat, curves: Curves, worst_shear: Strain, worst_bending: Strain }
 
-// The worst point of the whole plan. `index` is its place in `conditions`.
+// The worst point of several rows. `index` is its place in `conditions`.
 pub data Closest { index: Size, strain: Strain }
 
 pub fn study_plan(ship: Ship, plan: Plan) -> Study {
@@ -212,25 +220,50 @@ pub fn Study.is_safe(self) -> Bool {
   @conditions.all(condition => condition.verdict() == :within_limits)
 }
 
-// Returns none if no step is solved.
+// Whether a row is in the report, and not done with.
+pub fn Study.reports(self, row: Condition) -> Bool { row.number >= @first_step }
+
+pub fn Study.reported_rows(self) -> List<read Condition> {
+  var rows = List<read Condition>()
+  for row in @conditions {
+    if @reports(row) { rows.push(row) }
+  }
+
+  rows
+}
+
+// The worst point that the report names, and that the chart marks.
 pub fn Study.closest(self) -> Closest? {
-  claim (result is none) == @conditions.all(condition => condition.outcome is :unsolved(_))
+  claim result == @closest_from(@first_step)
+
+  @closest_from(@first_step)
+}
+
+// The worst point of this step and those after it. Returns none if none of them is solved.
+pub fn Study.closest_from(self, step: StepNumber) -> Closest? {
+  claim (result is none)
+    == @conditions.all(condition => condition.number < step or condition.outcome is :unsolved(_))
   claim if result is some(closest) {
     @conditions.get(closest.index) is some(condition)
+      and condition.number >= step
       and condition.outcome is :solved(solution)
       and closest.strain == solution.worst()
   }
 
   claim if result is some(closest) {
     every condition in @conditions {
-      if condition.outcome is :solved(solution) { is_no_worse(solution.worst(), closest.strain) }
+      if condition.number >= step and condition.outcome is :solved(solution) {
+        is_no_worse(solution.worst(), closest.strain)
+      }
     }
   }
 
   // Of equal shares, it's the earliest row's.
   claim if result is some(closest) {
     every index, condition in @conditions {
-      if index < closest.index and condition.outcome is :solved(solution) {
+      if index < closest.index
+          and condition.number >= step
+          and condition.outcome is :solved(solution) {
         not is_no_worse(closest.strain, solution.worst())
       }
     }
@@ -244,7 +277,7 @@ pub fn Study.closest(self) -> Closest? {
       every j in 0..k { candidates[j].index < candidates[k].index }
     }
 
-    if condition.outcome is :solved(solution) {
+    if condition.number >= step and condition.outcome is :solved(solution) {
       candidates.push(Closest { index, strain: solution.worst() })
     }
   }

@@ -44,6 +44,20 @@ test "an unsolved step makes the plan unsafe, and the others are still studied" 
   expect study_of(barge(), [`"Middle": 19000`]).closest() is none
 }
 
+test "from a later step, the worst point is the worst that's left, and earlier faults still count" {
+  tonnes = [7000, 6000, 3000, 6000, 19_000]
+  manifests = tonnes.map(mass => "\"Middle\": {mass}")
+  whole = study_of(barge(), manifests.map(manifest => manifest[..]))
+  worst: List<Int?> = [0, 1, 3, 3, none]
+  for index, expected in worst {
+    study = Study { ..whole, first_step: index + 1 }
+    expect study.closest()?.index == expected
+    expect study.reported_rows().map(row => row.number) == [1, 2, 3, 4, 5][index..]
+  }
+
+  expect not Study { ..study_of(barge(), [`"Middle": 7000`, ""]), first_step: 2 }.is_safe()
+}
+
 test "a weight that no tilt can balance is unsolved" {
   ship = ship.parse_ship(barge_json.replace(`100, "tonnes": 2000`, `1, "tonnes": 40`))
   expect study_of(ship, [""]).conditions[0].outcome is :unsolved(:unbalanced(_))
