@@ -1,4 +1,4 @@
-// hull-loads SHIP PLAN [--stages] [--svg FILE]
+// hull-loads SHIP PLAN [--stages] [--from N] [--svg FILE]
 //
 // This is the only module that reads or writes anything.
 import cli
@@ -9,18 +9,21 @@ import ./plan
 import ./report
 import ./ship { Invalid }
 import ./stages
-import ./study
+import ./study { StepNumber, Study }
 
 // Works out shear and bending along a hull for each step of a loading plan, and finds the step that
 // comes closest to the ship's limits. Exits with 1 if a step is over a limit or unsolved.
 data Options {
-  ship: cli.File,  // the ship's sections, empty weight, holds and limits, as JSON
-  plan: cli.File,  // the cargo in each hold after each step, as JSON
-  stages: Bool,    // also judge each step part-way, with only some of its holds done
-  svg: cli.File?,  // also draw the chart, and save it here
+  ship: cli.File,              // the ship's sections, empty weight, holds and limits, as JSON
+  plan: cli.File,              // the cargo in each hold after each step, as JSON
+  stages: Bool,                // also judge each step part-way, with only some of its holds done
+  first_step: StepNumber = 1,  // start the report at this step; the verdict still covers them all
+  svg: cli.File?,              // also draw the chart, and save it here
 }
 
-Options is cli.Cli { ship as "SHIP", plan as "PLAN", svg as "--svg FILE" }
+Options is cli.Cli {
+  ship as "SHIP", plan as "PLAN", first_step as "--from N", svg as "--svg FILE"
+}
 
 type Failure = bad_input(Text) | write_failed(Text)
 
@@ -38,14 +41,14 @@ fn save_chart(options: Options, file: cli.File, drawing: Str) {
   io.save_or_print(file.path(), add => add(drawing))
 }
 
-fn judge(vessel: ship.Ship, loading: plan.Plan, with_stages: Bool) -> study.Study {
+fn judge(vessel: ship.Ship, loading: plan.Plan, with_stages: Bool) -> Study {
   claim if succeeds and with_stages { result == stages.study_stages(vessel, loading) }
   claim if not with_stages { succeeds and result == study.study_plan(vessel, loading) }
 
   if with_stages { stages.study_stages(vessel, loading) } else { study.study_plan(vessel, loading) }
 }
 
-// Returns whether every step is within the limits.
+// Returns whether every step is within the limits, including those before the report's first.
 fn run(options: Options) -> Bool {
   claim if succeeds {
     any judge(_, _, with_stages) returned studied {
@@ -61,10 +64,15 @@ fn run(options: Options) -> Bool {
     fail Failure.bad_input("in the plan's file, {e.message}")
   }
 
-  results = judge(vessel, loading, options.stages) catch Invalid(e) {
+  if options.first_step > loading.steps.size {
+    fail Failure.bad_input("--from is past the plan's last step, {loading.steps.size}")
+  }
+
+  whole = judge(vessel, loading, options.stages) catch Invalid(e) {
     fail Failure.bad_input("in the plan's file, {e.message}")
   }
 
+  results = Study { ..whole, first_step: options.first_step }
   if options.svg is some(file) {
     save_chart(options, file, chart.chart(vessel, loading, results)) catch io.Error(e) {
       fail Failure.write_failed("the chart wasn't saved: {e}")

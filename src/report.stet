@@ -1,5 +1,5 @@
-// The printed report: a line for each step and for the stages that are shown, and then the worst
-// point of the plan.
+// The printed report: a line for each step and stage that's shown, then the worst point of those,
+// and the verdict on the whole plan.
 import printf
 import unicode { Align }
 import ./plan { Plan }
@@ -23,9 +23,9 @@ table Column | heading: Str | align: Align {
 
 pub fn report(ship: Ship, plan: Plan, study: Study) -> Text {
   var rows: List<List<Text>> = [Column.all.map(column => Text(column.heading))]
-  for condition in study.conditions { rows.push(row(condition)) }
+  for condition in study.reported_rows() { rows.push(row(condition)) }
 
-  title = printf.replace_control_chars("{ship.name}: {plan.name}")
+  title = printf.replace_control_chars("{ship.name}: {plan.name}{wording.title_ending(study)}")
   steps = unicode.format_table(rows, Column.all.map(column => column.align))
   findings = findings(ship, study).map(line => printf.replace_control_chars(line))
   "{title}\n\n{steps}\n{findings.join("\n")}\n"
@@ -61,7 +61,7 @@ fn row(condition: Condition) -> List<Text> {
 
 fn findings(ship: Ship, study: Study) -> List<Text> {
   var lines = wording.describe_stages(ship, study)
-  for condition in study.conditions {
+  for condition in study.reported_rows() {
     if condition.progress is :finished(_) and condition.outcome is :unsolved(reason) {
       lines.push("Step {condition.number} is unsolved: {wording.describe_unsolved(reason, ship)}.")
     }

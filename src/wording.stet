@@ -25,6 +25,10 @@ pub fn draught(depth: Metres) -> Text { fixed(F64(depth), 2) }
 // Rounding first keeps a tiny negative number from printing as -0.0.
 fn fixed(value: F64, places: Int) -> Text { value.round_to(places).to_fixed(places) }
 
+pub fn title_ending(study: Study) -> Text {
+  if study.first_step == 1 { "" } else { ", from step {study.first_step}" }
+}
+
 pub fn describe_strain(strain: Strain) -> Text {
   kind = strain.kind
   load = "{figure(F64(strain.load) / F64(kind.scale))} {kind.unit}"
@@ -53,6 +57,7 @@ pub fn describe_tolerance(ship: Ship) -> Text {
     + " within {exact(allowed.shear)} t and {exact(allowed.bending)} t·m."
 }
 
+// This speaks of the whole plan, wherever the report starts, so that no fault is passed as safe.
 pub fn describe_verdict(study: Study) -> Text {
   claim (result == "Every step is within the limits.") == study.is_safe()
 
@@ -83,7 +88,7 @@ fn count_steps(study: Study, verdict: Verdict) -> Size {
 
 // An unsolved step may well be worse than any that was solved, so this says when there are some.
 pub fn describe_closest_step(study: Study, index: Size) -> Text {
-  has_unsolved = study.conditions.any(condition => condition.verdict() == :unsolved)
+  has_unsolved = study.reported_rows().any(condition => condition.verdict() == :unsolved)
   worst = if has_unsolved { "Worst solved step" } else { "Worst step" }
   closest = study.conditions[index]
   stage = if closest.progress is :part_way(done) { ", {describe_stage(done)}" } else { "" }
@@ -100,9 +105,9 @@ pub fn label(row: Condition) -> Text {
 
 fn describe_stage(done: [Name]) -> Text { "part-way with {done.join(", ")} done" }
 
-// A sentence for each part-way row, and for each best order.
+// A sentence for each of the report's part-way rows, and for each of its best orders.
 pub fn describe_stages(ship: Ship, study: Study) -> List<Text> {
-  study.conditions.filter_map(row => match row.progress {
+  study.reported_rows().filter_map(row => match row.progress {
     :part_way(done) => some(match row.outcome {
       :solved(_) => "Step {row.number} is worst {describe_stage(done)}."
       :unsolved(reason) =>
