@@ -36,9 +36,9 @@ data Sheet {
 pub fn chart(ship: Ship, plan: Plan, study: Study) -> Text {
   lightship = strips.spread(ship.lightship, study.cuts)
   sheet = Sheet { ship, plan, study, lightship, extents: Extents.of(study) }
-  title = "{ship.name}: {plan.name}"
+  names = "{ship.name}: {plan.name}"
 
-  (heading, headline_height) = headline(title, study)
+  (heading, headline_height) = headline(names, study)
   summary = Rect {
     left: margin,
     top: headline_height,
@@ -56,12 +56,14 @@ pub fn chart(ship: Ship, plan: Plan, study: Study) -> Text {
 
   drawing.add(legend(bottom + 30))
 
-  count = study.conditions.size
+  rows = study.reported_rows()
+  count = rows.size
   columns = if count == 4 { 2 } else { min(count, 3) }
   width = (content_width + gutter) / F64(columns) - gutter
+  done_count = study.conditions.size - count
   worst = study.closest()?.index
   cards_top = bottom + 46
-  for index in 0..count {
+  for index, row in rows {
     area = Rect {
       left: margin + F64(index % columns) * (width + gutter),
       top: cards_top + F64(index / columns) * (card_height + gutter),
@@ -69,12 +71,12 @@ pub fn chart(ship: Ship, plan: Plan, study: Study) -> Text {
       height: card_height,
     }
 
-    drawing.add(svg.window(area, sheet.card(index, width, worst == index)))
+    drawing.add(svg.window(area, sheet.card(row, width, worst == done_count + index)))
     bottom = area.bottom()
   }
 
   drawing.add(svg.text("quiet", margin, bottom + 26, wording.describe_tolerance(ship)))
-  document(title, bottom + 44, drawing).xml()
+  document("{names}{wording.title_ending(study)}", bottom + 44, drawing).xml()
 }
 
 fn document(title: Str, height: F64, drawing: Html) -> Html {
@@ -89,8 +91,10 @@ fn document(title: Str, height: F64, drawing: Html) -> Html {
 }
 
 // Also returns its height.
-fn headline(title: Str, study: Study) -> (Html, F64) {
-  var drawing = svg.text("title", margin, 46, svg.shorten(title, 26, content_width))
+fn headline(names: Str, study: Study) -> (Html, F64) {
+  ending = wording.title_ending(study)
+  title = svg.shorten(names, 26, content_width - svg.text_width(ending, 26)) + ending
+  var drawing = svg.text("title", margin, 46, title)
   tone = if study.is_safe() { "" } else { "alarm" }
   drawing.add(svg.text("lead strong {tone}", margin, 76, wording.describe_verdict(study)))
   lines = worst_point_lines(study)
@@ -146,8 +150,7 @@ fn legend(y: F64) -> Html {
   drawing
 }
 
-fn Sheet.card(self, index: Size, width: F64, is_worst: Bool) -> Html {
-  condition = @study.conditions[index]
+fn Sheet.card(self, condition: Condition, width: F64, is_worst: Bool) -> Html {
   frame = Rect { left: 0, top: 0, width, height: card_height }
   var drawing = svg.rect(if is_worst { "card worst" } else { "card" }, frame)
   drawing.add(card_heading(condition, width))

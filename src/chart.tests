@@ -267,3 +267,49 @@ test "a long best order is wrapped, and none of it is lost" {
   expect notes.all(note => svg.text_width(note, 12) <= content_width)
   expect notes.join(" ").ends_with(": {names[0]}, {names[2]}, {names[1]}.")
 }
+
+fn chart_from(first_step: Int, plan_json: Str, vessel: Ship = barge()) -> Text {
+  loading = plan.parse_plan(plan_json, vessel.holds)
+  chart(vessel, loading, Study { ..stages.study_stages(vessel, loading), first_step })
+}
+
+// main.tests has the printed report from step 5.
+fn bulker_from(first_step: Int) -> Text {
+  chart_from(first_step, samples.bulker_plan_json, ship.parse_ship(samples.bulker_json))
+}
+
+test "from a later step, the chart has the report's title, worst point and sentences" {
+  drawing = bulker_from(5)
+  title = "MV Kittiwake: 34,400 t of iron ore, from step 5"
+  expect texts(drawing, "title") == [title] and drawing.contains("<title>{title}</title>")
+  expect texts(drawing, "lead") == [
+    "Worst step: 5, Top up 3, part-way with Aft ballast done.",
+    "Worst point: hogging of 102,041 t·m at 82.2 m is 81.7% of the limit there, 125,000 t·m.",
+  ]
+  expect texts(drawing, "note") == texts(bulker_from(1), "note")[4..]
+}
+
+// Both charts have three columns, so their cards are the same size.
+test "the reported rows keep their cards, with their changed holds, and the others have none" {
+  (whole, rest) = (cards(bulker_from(1)), cards(bulker_from(5)))
+  expect rest.map(card => card.starts_with(" worst")) == [true] + List.filled(7, false)
+  expect rest.map(card => card.count(" changed'")) == [1, 3, 1, 1, 2, 1, 1, 2]
+  for i, card in rest {
+    for start in ["polyline", "circle", "g>", "text class='heading"] {
+      expect tags(card, start) == tags(whole[6 + i], start)
+    }
+  }
+}
+
+test "the outlined card is the worst that's left, even if it isn't the first" {
+  drawing = chart_from(2, plan_json([`"Middle": 7000`, `"Middle": 3000`, `"Middle": 6000`]))
+  expect cards(drawing).flat_map(card => texts(card, "heading")) == ["2. Load", "3. Load"]
+  expect cards(drawing).map(card => card.starts_with(" worst")) == [false, true]
+  expect texts(drawing, "lead strong alarm") == ["The plan fails: 1 step is over a limit."]
+}
+
+test "a long title is cut short before its ending" {
+  [title] = texts(chart_from(2, barge_plan_json.replace("first", "x".repeat(200))), "title")
+    else panic("a chart has one title")
+  expect title.ends_with("x…, from step 2") and svg.text_width(title, 26) <= content_width
+}
