@@ -287,6 +287,9 @@ test "from a later step, the chart has the report's title, worst point and sente
     "Worst point: hogging of 102,041 t·m at 82.2 m is 81.7% of the limit there, 125,000 t·m.",
   ]
   expect texts(drawing, "note") == texts(bulker_from(1), "note")[4..]
+
+  // Step 5's own part-way row is still to come, but those of steps 3 and 4 are done with.
+  expect drawing.count("<rect class='bending' x='260'") == 14 and drawing.count(">done<") == 6
 }
 
 // Both charts have three columns, so their cards are the same size.

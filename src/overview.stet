@@ -1,4 +1,5 @@
-// The top of the chart: a pair of bars for each row of the report, for its shares of the limits.
+// The top of the chart: a pair of bars for each row of the whole plan, for its shares of the
+// limits. The rows before the report's first are drawn as done with.
 import markup
 import ./strain { Strain }
 import ./study { Study }
@@ -15,7 +16,9 @@ pub fn height(study: Study) -> F64 {
 
 pub fn overview(study: Study, width: F64) -> Html {
   closest = study.closest()
-  most = if closest is some(worst) { max(percentage(worst.strain), 100) } else { 100 }
+
+  // The longest bar may be one that's done with.
+  most = if study.closest_from(1) is some(worst) { max(percentage(worst.strain), 100) } else { 100 }
   scale = Scale { low: 0, high: most, start: names_width, end: width - 150 }
 
   var drawing = svg.rect("frame", Rect { left: 0, top: 0, width, height: height(study) })
@@ -28,11 +31,17 @@ pub fn overview(study: Study, width: F64) -> Html {
   drawing.add(grid(scale, row_top(study.conditions.size)))
   for index, condition in study.conditions {
     top = row_top(index)
+    is_done = not study.reports(condition)
     name = svg.shorten(wording.label(condition), 12, names_width - 24)
-    drawing.add(svg.text(if closest?.index == index { "strong" } else { "" }, 16, top + 18, name))
+    style = if closest?.index == index { "strong" } else { "" }
+    drawing.add(fade_if(is_done, svg.text(style, 16, top + 18, name)))
+    if is_done {
+      drawing.add(svg.text("quiet end", width - 16, top + 18, "done"))
+    }
+
     if condition.outcome is :solved(solution) {
-      drawing.add(bar("shear", solution.worst_shear, scale, top + 3))
-      drawing.add(bar("bending", solution.worst_bending, scale, top + 15))
+      drawing.add(bar("shear", solution.worst_shear, scale, top + 3, is_done))
+      drawing.add(bar("bending", solution.worst_bending, scale, top + 15, is_done))
     } else {
       drawing.add(svg.text("strong alarm", scale.start + 6, top + 18, "UNSOLVED"))
     }
@@ -58,12 +67,21 @@ fn grid(scale: Scale, bottom: F64) -> Html {
   drawing
 }
 
-fn bar(style: Str, strain: Strain, scale: Scale, top: F64) -> Html {
+fn fade_if(is_done: Bool, take drawing: Html) -> Html {
+  if is_done { svg.faded(drawing) } else { drawing }
+}
+
+// A share that's over its limit never fades, since it still fails the plan.
+fn bar(style: Str, strain: Strain, scale: Scale, top: F64, is_done: Bool) -> Html {
   end = scale.at(percentage(strain))
   tone = if strain.is_over_limit() { "strong alarm" } else { style }
   label = "{wording.percent(strain)} {if strain.load == 0 { style } else { strain.kind.name }}"
+  area = Rect { left: scale.start, top, width: end - scale.start, height: 10 }
   Html.join([
-    svg.rect(style, Rect { left: scale.start, top, width: end - scale.start, height: 10 }),
-    svg.text("small {tone}", end + 6, top + 9, label),
+    fade_if(is_done, svg.rect(style, area)),
+    fade_if(
+      is_done and not strain.is_over_limit(),
+      svg.text("small {tone}", end + 6, top + 9, label),
+    ),
   ])
 }

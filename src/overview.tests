@@ -2,9 +2,9 @@ import ./plan
 import ./samples { barge, plan_json }
 
 // At this width, the longest bar that fits is 1,000 px.
-fn overview_of(manifests: [Str]) -> Text {
+fn overview_of(manifests: [Str], first_step: Int = 1) -> Text {
   loading = plan.parse_plan(plan_json(manifests), barge().holds)
-  overview(study.study_plan(barge(), loading), 1410).into_text()
+  overview(Study { ..study.study_plan(barge(), loading), first_step }, 1410).into_text()
 }
 
 test "a bar's length is its share of the limit, and the worst step's row is shaded" {
@@ -19,4 +19,36 @@ test "the scale stretches for a step that's over a limit, and an unsolved step h
   drawing = overview_of([`"Middle": 12800`, `"Aft": 6000`])
   expect drawing.contains("class='limit' points='760,52 760,108'")
   expect drawing.count("<rect class='bending'") == 1 and drawing.contains(">UNSOLVED<")
+}
+
+// The words of each text that's faded, and the class of each such bar.
+fn faded_parts(drawing: Str) -> List<Text> {
+  drawing.split_text("<g opacity='0.45'>\n").list()[1..].map(part => {
+    Text(
+      if part.starts_with("<rect") {
+        part.split('\'').list()[1]
+      } else {
+        part.split('>').list()[1].trim_suffix("</text")
+      }
+    )
+  })
+}
+
+test "the steps before the report's first are faded and marked as done, and no others" {
+  manifests = [`"Middle": 6000`, `"Middle": 3000`, ""]
+  expect faded_parts(overview_of(manifests)) == [] and not overview_of(manifests).contains("done")
+
+  drawing = overview_of(manifests, first_step: 2)
+  expect faded_parts(drawing) == ["1. Load", "shear", "75.0% shear", "bending", "93.8% sagging"]
+  expect drawing.count(">done<") == 1 and drawing.contains("y='70'>done<")
+  expect drawing.count("<rect class='bending'") == 3
+  expect drawing.contains("class='band' x='8' y='80'")
+}
+
+test "a fault that's done with still fits the scale, and doesn't fade" {
+  drawing = overview_of([`"Middle": 12800`, `"Aft": 6000`, ""], first_step: 3)
+  expect drawing.contains("class='bending' x='260' y='67' width='1000'")
+  expect faded_parts(drawing) == ["1. Load", "shear", "bending", "2. Load"]
+  expect drawing.contains(">200.0% sagging<") and drawing.contains(">UNSOLVED<")
+  expect drawing.contains("class='band' x='8' y='108'")
 }

@@ -55,6 +55,8 @@ pub fn text(style: Str, x: F64, y: F64, words: Str) -> Html {
   "<text class='{style}' x='{px(x)}' y='{px(y)}'>{words}</text>\n"
 }
 
+pub fn faded(content: Html) -> Html { "<g opacity='0.45'>\n{content}</g>\n" }
+
 // Draws `content` with its origin at the area's corner, and cuts off whatever falls outside.
 pub fn window(area: Rect, content: Html) -> Html {
   place = (px(area.left), px(area.top))
