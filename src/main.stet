@@ -56,6 +56,15 @@ fn run(options: Options) -> Bool {
     }
   }
 
+  // The report and the chart get the rows as they were judged, which --from has no part in.
+  claim before report.report(_, _, printed) {
+    any judge returned studied { printed == Study { ..studied, first_step: options.first_step } }
+  }
+
+  claim before chart.chart(_, _, drawn) {
+    any judge returned studied { drawn == Study { ..studied, first_step: options.first_step } }
+  }
+
   vessel = ship.parse_ship(read_input(options.ship)) catch Invalid(e) {
     fail Failure.bad_input("in the ship's file, {e.message}")
   }

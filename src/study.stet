@@ -224,6 +224,8 @@ pub fn Study.is_safe(self) -> Bool {
 pub fn Study.reports(self, row: Condition) -> Bool { row.number >= @first_step }
 
 pub fn Study.reported_rows(self) -> List<read Condition> {
+  claim result == @conditions.filter(row => row.number >= @first_step)
+
   var rows = List<read Condition>()
   for row in @conditions {
     if @reports(row) { rows.push(row) }
