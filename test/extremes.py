@@ -33,6 +33,30 @@ def study(ship, plan, *options):
     return run.stdout
 
 
+def check_last_step(ship, plan, *options):
+    """Checks a report from the last step, and its chart, against the whole report."""
+    last = str(len(plan["steps"]))
+    whole = study(ship, plan, *options)
+    command = [os.environ["PROGRAM"], "ship.json", "plan.json", "--svg", "chart.svg", *options]
+    command += ["--from", last]
+    run = subprocess.run(command, capture_output=True, encoding="utf-8", timeout=120)
+    assert run.stderr == "", (run.stderr, ship, plan)
+    assert run.returncode == int("The plan fails" in whole), (run.returncode, ship, plan)
+    assert run.stdout.splitlines()[-1] == whole.splitlines()[-1], (ship, plan)
+
+    rows, all_rows = table_rows(run.stdout), table_rows(whole)
+    assert rows == all_rows[-len(rows) :], (ship, plan)
+    assert all_rows[-len(rows) - 1][0] == str(int(last) - 1), (ship, plan)
+    chart = ElementTree.parse("chart.svg")
+    cards = [rect for rect in chart.iter(SVG + "rect") if rect.get("class").startswith("card")]
+    done = [text for text in chart.iter(SVG + "text") if text.text == "done"]
+    assert (len(cards), len(done)) == (len(rows), len(all_rows) - len(rows)), (ship, plan)
+
+
+def table_rows(report):
+    return [line.split() for line in report.split("\n\n")[1].splitlines()[1:]]
+
+
 def large_ship():
     """A ship of 400 m, with 400 sections, 100 draughts, 1,000 weights, 100 holds and 200 steps."""
     rng = random.Random(1)
@@ -101,7 +125,7 @@ def odd_ship(rng):
     # If the other hold fills first, that stage can weigh twice what a manifest may.
     ship["holds"].append(span("Other"))
     steps.append({"name": "Shift", "manifest": {"Other": rng.choice(masses)}})
-    study(ship, plan, "--stages")
+    check_last_step(ship, plan, "--stages")
 
 
 large_ship()
