@@ -40,6 +40,19 @@ A step counts as over a limit, or as unsolved, if its end or any stage is, even 
 within the limits. The plan's worst point may be at a stage. Each change doubles the work, so a step
 with more than 10 is refused as bad input, and has to be split.
 
+## From a later step
+Halfway through loading, `--from N` shows what's still to come. N is from 1 to the plan's last step.
+
+    tmp/main examples/bulker.json examples/bulker-plan.json --from 5
+
+The report then has only the rows and sentences of step N and those after it, under their own numbers,
+and names the worst point among them. With `--stages`, it opens with step N's part-way rows. The chart
+has cards for the same rows, and keeps the earlier steps' bars, faded and marked "done".
+
+**The verdict and the exit code are still the whole plan's.** If an earlier step is over a limit or
+unsolved, the plan fails though no row is flagged. The chart's bars show which step it is, and so does
+a run without `--from`. What would be refused in the files is still refused, in any step.
+
 ## The two files
 Both are JSON, in metres and tonnes. Positions rise toward the bow, from any origin.
 examples/barge.json and examples/barge-plan.json are short ones to start from.
@@ -98,6 +111,12 @@ Proved of `--stages`, likewise:
   stays solved. It does every change once, no order that stays solved peaks lower, and of equal orders
   it's the first. Passing it a step's stages, and naming the holds in its answer, are only tested.
 
+Proved of `--from N`, likewise:
+- The report and the chart are given the rows as they're judged without it, and the rows to report are
+  just those of step N and later, in their order.
+- The worst point is one of those rows', and none of them that's solved has a larger share.
+- It has no part in whether the plan is safe, so a fault in an earlier step never exits with 0.
+
 Checked on every step and stage, with a proof that no solved step escapes the check:
 - Shear and bending return to zero at both ends, within the tolerance.
 - The draughts at both ends are no deeper than the table.
@@ -112,7 +131,8 @@ Only tested:
 - Which stages get a row, and so that the plan's worst point is the worst of those not shown too. That
   and the best order are compared with typing out every stage as a step, and trying every order.
 - How the verdict counts steps, and the refusal of more than 10 changes.
-- Reading the files and refusing bad ones, and that the chart never replaces an input.
-- All that's printed or drawn, including that the chart shows every step and the report's worst point.
+- Reading the files and `--from`, refusing bad ones, and that the chart never replaces an input.
+- All that's printed or drawn, including that the chart shows every step and the report's worst point,
+  and what `--from` leaves out or fades.
 - That no input crashes it. A ship with 1,000 weights, 100 holds and 200 steps takes about 10 seconds.
   With `--stages`, each step of 10 changes adds about 25 seconds for that ship on four cores.

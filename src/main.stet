@@ -58,7 +58,9 @@ fn run(options: Options) -> Bool {
 
   // The report and the chart get the rows as they were judged, which --from has no part in.
   claim before report.report(_, _, printed) {
-    any judge returned studied { printed == Study { ..studied, first_step: options.first_step } }
+    any judge returned studied {
+      printed == Study { ..studied, first_step: options.first_step }
+    }
   }
 
   claim before chart.chart(_, _, drawn) {
