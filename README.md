@@ -79,57 +79,65 @@ A step is **unsolved** if the ship is too heavy, if either end would sink past t
 draught, or if shear and bending don't return to zero within 0.01 t and 0.01 t times the hull's length.
 
 ## What's proved and what's tested
-The hull is cut into strips, and within a strip, weight and buoyancy are taken as even. The proofs are
-about that model. They start from the files' values, once read, and stop at the results, before those
-are printed or drawn. Places are whole millimetres. The model's loads can be a little under the true
-ones: where a hull's sections stepped sharply within one strip, its shear was 0.3% low.
+The proofs are about a model, in which the hull is cut into strips, and weight and buoyancy are even
+within each. Places are whole millimetres, and weights whole kilograms. The proofs start from the files'
+values, once read, and stop at the results, before those are printed or drawn.
+
+**The model's loads can be under the true ones, so a plan that's just over a limit can pass.** Where a
+hull's sections stepped sharply within one strip, shear was 0.6% low. In the end strip of a hull whose
+shear limit tapered to nothing, a true share of 104% came out as 95.6%. Rounding can also split a tie,
+such as that between two loads that are mirror images.
 
 Proved, for every run that finishes:
 - There's a cut at every section, every row of limits, and both ends of every weight and hold. No strip
   is longer than a 400th of the hull, rounded up to a millimetre.
-- Every step is kept, and its cargo is its manifest, line by line. The weight on the strips adds up to
-  the empty ship and that cargo, to the kilogram, and each line is spread evenly over its own hold.
+- A step's cargo is its manifest, line by line, and each line is spread evenly over its own hold. The
+  weight on the strips adds up to the empty ship and that cargo, to the kilogram.
 - Shear and bending at each cut are exactly the force and moment of the weight and buoyancy aft of it.
-- No bending is reported at either end of the hull. The little that's left over at the bow is taken off
-  the bending forward of midships, and that's the bending that the next points set against the limits.
-- The worst point, of a step or of all the solved steps, has the largest share of its local limit, at
-  the cuts and between them. Limits are rounded down for this, and bending between cuts is rounded up.
-- Of equal shares, it's the report's higher row, then shear before bending, then the furthest aft.
-- Without `--stages`, a plan counts as safe just when every step is solved and no worst point is over its
-  limit. Then no step's shear or bending is beyond the table of limits at any place, however slightly.
-- The verdict is "Every step is within the limits" just when the plan is safe, and once a plan is
-  studied, the program exits with 0 only if it's safe.
+- No bending is reported at either end of the hull. Rounding leaves a little at the bow, which is taken
+  off the bending forward of midships before that's set against the limits.
+- A step's worst point has the largest share of its local limit, at the cuts and between them. Limits
+  are rounded down for this, and bending between cuts is rounded up.
+- The plan's worst point is the worst of the solved rows in the report. Of equal shares, it's the higher
+  row, then shear before bending, then the furthest aft.
+- Without `--stages`, every step gets a row, and a plan is safe just when every step is solved and no
+  worst point is over its limit. Then none of the model's loads is over a limit anywhere, however slightly.
+- The verdict is "Every step is within the limits" just when the plan is safe. Once a plan is judged,
+  the program exits with 0 only if it's safe.
 
-Proved of `--stages`, likewise:
-- A step's changes are just the holds whose tonnes differ, and every choice of some but not all of them
-  is judged. A stage's done holds have their new tonnes, and the rest have their old ones.
-- A stage's figures are exactly those of a plan that has its load as the only step. No step's figures
-  depend on the other steps, so the points above about a step hold for a stage too.
-- A plan counts as safe only if it does without `--stages`, and every stage, shown or not, is solved and
-  within the limits.
-- Given the worst point of each solved stage, the search for the best order finds one whenever any order
-  stays solved. It does every change once, no order that stays solved peaks lower, and of equal orders
-  it's the first. Passing it a step's stages, and naming the holds in its answer, are only tested.
+Proved of `--stages`:
+- A step's changes are just the holds whose tonnes differ from the earlier load. A stage's done holds
+  have their new tonnes, and the rest have their old ones. That the earlier load is taken from the step
+  just before is only tested.
+- A stage's figures are exactly those that its load gets as a step of its own, so the rules above for a
+  step's figures hold for a stage too.
+- A plan is safe only if it's safe without `--stages`, and every stage, shown or not, is solved and
+  within the limits. That covers every choice of some but not all of a step's changes.
+- The search for the best order finds one whenever any order stays solved. That order does every change
+  once, no order that stays solved peaks lower, and of equal orders it's the first. Giving the search a
+  step's stages, and naming the holds in its answer, are only tested.
 
-Proved of `--from N`, likewise:
-- The report and the chart are given the rows as they're judged without it, and the rows to report are
-  just those of step N and later, in their order.
-- The worst point is one of those rows', and none of them that's solved has a larger share.
-- It has no part in whether the plan is safe, so a fault in an earlier step never exits with 0.
+Proved of `--from N`:
+- Once the plan is judged, `--from` changes no row. The rows to report are just those of step N and
+  later, in their order, and the worst point is the worst of those that are solved.
+- Every row that was judged counts toward the verdict and the exit code, including those before step N.
 
 Checked on every step and stage, with a proof that no solved step escapes the check:
 - Shear and bending return to zero at both ends, within the tolerance.
 - The draughts at both ends are no deeper than the table.
 - Each strip's buoyancy is what the table gives at its middle, at the step's draughts, to within 1 mm
   of draught and 2 kg. Only a bug could fail this, so the program would then stop with 101. The check
-  reads the table for itself, in floating point, and that it reads it rightly is only tested.
+  has its own code for reading the table, which is only tested.
 
 Only tested:
+- That the command passes on the whole plan to be judged, just as it was read, whatever `--from` is. The
+  rules above rely on this, and so does "a fault in an earlier step still fails the plan".
 - That a step which can float is solved, and the reason given for one that isn't. The search for the
   waterline is in floating point. It's compared with the formulas for a box, and at every cut with a
   plain integration of generated hulls, from any origin.
-- Which stages get a row, and so that the plan's worst point is the worst of those not shown too. That
-  and the best order are compared with typing out every stage as a step, and trying every order.
+- With `--stages`, that every step still gets a row, which stages get one, and the order of the rows. So
+  it's only tested that nothing left out is worse than the plan's worst point. The rows and the best
+  order are compared with typing out every stage as a step, and trying every order.
 - How the verdict counts steps, and the refusal of more than 10 changes.
 - Reading the files and `--from`, refusing bad ones, and that the chart never replaces an input.
 - All that's printed or drawn, including that the chart shows every step and the report's worst point,
