@@ -42,3 +42,47 @@ You settled these when `--stages` was added, and they still behave as described:
   first step, though filling Middle first reaches 109.4%.
 - Half-done changes aren't tried. In 400 random single pours into the bulker, those that began and ended
   under 110% were at most 0.1 of a point worse on the way than at their worse end.
+
+## 2027-01-09, a second look (e337093)
+**One small bug, in the chart's title.** No wrong figure or verdict was found for a ship of real size.
+
+### Bug: a long title in capitals loses the number in "from step N"
+- **Input:** In examples/barge.json, change the ship's name to `MV OCEAN COMMANDER`. In
+  examples/barge-plan.json, change the plan's name to
+  `HAMPTON ROADS TO HAMBURG COKING COAL LOADING SEQUENCE ON SUMMER DRAUGHT`. Run with
+  `--from 3 --svg chart.svg`, and open the chart in Chromium. It used Liberation Sans, one of the chart's
+  own fonts.
+- **Right answer:** The title ends ", from step 3". NOTES.md says that "the names are cut short, and never
+  its 'from step N'", and the ticket gives the chart the report's title.
+- **What it did:** The title runs to 1,460 px on a page of 1,440, so it reads "…, from step", with no
+  number. With the same names on a plan of 18 steps, **`--from 12` reads "…, from step 1"**, as if the
+  worst point below it were the whole plan's. Cyrillic capitals overran by 42 px. The same names in mixed
+  case fit. The SVG's text is whole, so this shows only once it's drawn. The printed report is right.
+- **Also seen, and only untidy:** Of three steps, name one `COMMENCE LOADING NUMBER TWO CARGO HOLD AND PUMP OUT`,
+  with `{"Middle": 30000}`. Its card's heading runs 13 px into the word "UNSOLVED".
+
+### Tried
+- Charts drawn in Chromium, with every text measured for clipping and overlap: names in capitals, a tanker
+  with five tanks abreast, and hulls of 1.8 to 450 m.
+- 596 loads built from a known waterline, on odd hulls: fin keels, docks, gaps amidships, and areas that
+  stop growing. All were solved, with shares within 0.3 of a point. Draughts were within 3 cm, but for
+  eight on hulls whose areas stop growing, where the load hardly fixes the draught.
+- 2,000 loads on the barge, half of them unsolved. Each reason, and the end that sinks, matched a box's formulas.
+- A byte order mark, CRLF, UTF-16, a hold named twice by an escape, nulls, and numbers as text or with
+  exponents. Names in Japanese, Arabic and emoji, or with characters that XML forbids, gave well-formed charts.
+- Inputs from pipes, repeated options, six runs saving one chart at once, and a closed standard output.
+- Many steps and holds on the bulker: 2,700 steps with a chart took 27 s, and 20,000 holds 17 s. With
+  `--stages`, 20 steps of 10 changes each took 61 s.
+- All 16 given cases give their expected output and exit code.
+
+### For the owner to decide
+The three questions of the review above are still open. These two are new.
+
+1. **Whole kilograms are too coarse for a model, and nothing warns of it.** Scale the bulker and its plan,
+   with lengths by k, areas by k², tonnes and shear by k³, and bending by k⁴. The shares shouldn't change.
+   At 18 m they're within 0.1 of a point, and at 5.4 m they're up to 2.1 points off, some of them low. At
+   1.8 m, a shear of 33.2% becomes 150.0%, and the plan fails. README.md names the kilograms, but no
+   smallest size. Should it give one, or should so light a hull be refused?
+2. **Messages count steps in two ways.** In step 2, `{"middle": 1}` is refused at "step 2", but
+   `{"Middle": -1}` at `"steps[1].manifest.*"`, which counts from 0 and names no hold. An officer may
+   look in the wrong step. Should both give the step's number and the hold?
