@@ -31,6 +31,21 @@ pub fn barge_from(stern: Position) -> Ship {
 // Each is exact as a float, so that a point on half a tenth of a pixel always rounds the same way.
 pub const other_sterns: List<Position> = [-100, -50, -2000, 1900, 12.375]
 
+// The same barge, with its ends drawn to a point over `entry`, and one hold between them.
+pub fn pointed_barge(entry: Metres) -> Ship {
+  box = barge().sections[0]
+  Ship {
+    ..barge(),
+    sections: [
+      ship.Section { x: 0, areas: [0, 0] },
+      ship.Section { ..box, x: entry },
+      ship.Section { ..box, x: 100 - entry },
+      ship.Section { x: 100, areas: [0, 0] },
+    ],
+    holds: [ship.Hold { name: "Hold", from: entry, to: 100 - entry }],
+  }
+}
+
 // The same barge, with eleven holds of 9 m.
 pub fn barge_with_bays() -> Ship {
   Ship {

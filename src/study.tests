@@ -115,6 +115,26 @@ test "what's left over at the bow isn't taken for a load" {
   expect study.is_safe() and closest.index == 3 and closest.strain.per_mille() == 816
 }
 
+// An end weighs 20 t/m and has almost no buoyancy, so the shear 12 mm from it is 0.239 t. A limit
+// that rises to 475 t is 0.229 t there, and one that rises to 520 t is 0.251 t.
+test "a shear that peaks just inside a tapered limit's tip is found, at either end" {
+  (stern, bow): (Tonnes, Tonnes) = each((0.001, 0.001), (0.001, 475), (475, 0.001))
+  (full, true_per_mille): (Tonnes, Int) = each((475, 1043), (520, 953))
+  var pointed = samples.pointed_barge(5)
+  row = Limit { ..pointed.limits[0], shear: full }
+  pointed.limits = [
+    Limit { ..row, shear: stern },
+    Limit { ..row, x: 25 },
+    Limit { ..row, x: 75 },
+    Limit { ..row, x: 100, shear: bow },
+  ]
+
+  study = study_of(pointed, [`"Hold": 5000`])
+  closest = study.closest() else panic("the barge floats")
+  expect (closest.strain.per_mille() - true_per_mille).abs() <= 20
+  expect study.is_safe() == (true_per_mille <= 1000)
+}
+
 type Load = Int where 0 <= it <= 3000
 
 // The same ship, with its stern where its bow was.
