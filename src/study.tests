@@ -411,3 +411,77 @@ test "any shaped hull floats where it should, with the curves of a plain integra
     expect (F64(solution.curves.bending[i]) - bending).abs() < 10
   }
 }
+
+// The largest share of a limit, summed from each end in slices of a millimetre at first and then a
+// centimetre. It uses no strips and no whole kilograms.
+fn true_share(ship: Ship, cargo: [Block], waterline: flotation.Waterline) -> F64 {
+  (stern, bow) = (F64(ship.stern()), F64(ship.bow()))
+  draughts = [(stern, F64(waterline.aft)), (bow, F64(waterline.fore))]
+  blocks = copy ship.lightship + cargo
+  shear_limits = ship.limits.map(row => (F64(row.x), F64(row.shear)))
+  hogging_limits = ship.limits.map(row => (F64(row.x), F64(row.hogging)))
+  sagging_limits = ship.limits.map(row => (F64(row.x), F64(row.sagging)))
+
+  var worst = 0.0
+  for (end, inward) in [(stern, 1.0), (bow, -1.0)] {
+    var shear = 0.0, bending = 0.0, millimetres = 0
+    while 2 * millimetres < ship.length().units {
+      slice = if millimetres < 1000 { 1 } else { 10 }
+      millimetres += slice
+      (width, x) = (F64(slice) / 1000, end + inward * F64(millimetres) / 1000)
+      middle = x - inward * width / 2
+      var load = -area_at(ship, middle, max(read_off(draughts, middle), 0))
+      for block in blocks {
+        if F64(block.from) < middle < F64(block.to) {
+          load += F64(block.tonnes) / F64(block.to - block.from)
+        }
+      }
+
+      bending += (shear + load * width / 2) * width
+      shear += load * width
+      worst = max(worst, shear.abs() / read_off(shear_limits, x))
+      worst = max(worst, bending / read_off(hogging_limits, x))
+      worst = max(worst, -bending / read_off(sagging_limits, x))
+    }
+  }
+
+  worst
+}
+
+type Entry = Int where 1 <= it <= 10  // metres
+type Lightship = Tonnes where 1000 <= it <= 4000
+type Tip = Tonnes where 0.001 <= it <= 5
+type Percent = Int where 90 <= it <= 110
+type Offset = Int where -5 <= it <= 5  // metres
+
+// A tip of none is an end that doesn't taper. The shear limit rises about as fast as the weight of
+// an end adds up, so the share near a tip is about 100%. The cargo is off centre, for some trim.
+test "wherever limits taper almost to nothing, the worst share is within 2 points of the true one" (
+  entry: Entry,
+  lightship: Lightship,
+  tips: (Tip?, Tip?),
+  taper: Taper,
+  steepness: Percent,
+  offset: Offset,
+) {
+  var ship = samples.pointed_barge(Metres.units(1000 * entry))
+  ship.lightship[0].tonnes = lightship
+  shift = Metres.units(1000 * offset)
+  ship.holds = [Hold { name: "Hold", from: 10 + shift, to: 90 + shift }]
+
+  rise = Tonnes.units(lightship.units * taper.units * steepness / 10_000_000)
+  ample = Limit { x: 0, shear: 2000, hogging: 50_000, sagging: 50_000 }
+  (aft, fore) = (Limit { ..ample, x: taper }, Limit { ..ample, x: 100 - taper })
+  ship.limits = [ample, aft, Limit { ..ample, x: 50 }, fore, Limit { ..ample, x: 100 }]
+  for (end, next, tip) in [(0, 1, tips.0), (4, 3, tips.1)] {
+    if tip is some(shear) {
+      ship.limits[end] = Limit { x: ship.limits[end].x, shear, hogging: 0.001, sagging: 0.001 }
+      ship.limits[next].shear = shear + rise
+    }
+  }
+
+  condition = study_of(ship, ["\"Hold\": {lightship}"]).conditions[0]
+  :solved(solution) = condition.outcome else panic("this load floats")
+  share = F64(solution.worst().load) / F64(solution.worst().limit)
+  expect (share - true_share(ship, condition.step.cargo, solution.afloat.waterline)).abs() <= 0.02
+}
