@@ -67,7 +67,8 @@ examples/barge.json and examples/barge-plan.json are short ones to start from.
 | `limits` | `{"x", "shear", "hogging", "sagging"}`, in t and t·m, all above 0, from one end of the hull to the other |
 
 Areas and limits run in straight lines between their rows. For a limit that tapers to nothing at an
-end of the hull, write 0.001.
+end of the hull, write 0.001. The hull is then studied more closely there, but see the error that's
+left, under "What's proved and what's tested".
 
 | In the plan's file | |
 |-|-|
@@ -84,9 +85,17 @@ within each. Places are whole millimetres, and weights whole kilograms. The proo
 values, once read, and stop at the results, before those are printed or drawn.
 
 **The model's loads can be under the true ones, so a plan that's just over a limit can pass.** Where a
-hull's sections stepped sharply within one strip, shear was 0.6% low. In the end strip of a hull whose
-shear limit tapered to nothing, a true share of 104% came out as 95.6%. Rounding can also split a tie,
+hull's sections stepped sharply within one strip, shear was 0.6% low. Rounding can also split a tie,
 such as that between two loads that are mirror images.
+
+Where a shear limit tapers to under a hundredth of the ship's largest, there's also a cut each time that
+it has risen by a quarter, starting from 0.125 t. **Near such a tip, expect a share to be within 2 points
+of the true one.** That's tested on barges of 1,000 to 4,000 t, whose ends come to a point over 1 to 10 m.
+For one whose true share is 104.3%, the report says 105.3%. Two errors are left:
+- Whole kilograms can move a share by 2 points where the limit is 0.125 t, and by 0.8 more for each
+  further weight or hold that reaches the tip. With five weights, a share was up to 3.7 points high.
+- A peak is still missed if it's inside a strip, such as where the limit is under 0.125 t. A share was up
+  to 11 points low on a barge of only 100 t, and 12 on one whose ends came to a point within 0.25 m.
 
 Proved, for every run that finishes:
 - There's a cut at every section, every row of limits, and both ends of every weight and hold. No strip
@@ -135,6 +144,7 @@ Only tested:
 - That a step which can float is solved, and the reason given for one that isn't. The search for the
   waterline is in floating point. It's compared with the formulas for a box, and at every cut with a
   plain integration of generated hulls, from any origin.
+- The extra cuts along a tapered shear limit, and how close they bring a share to the true one.
 - With `--stages`, that every step still gets a row, which stages get one, and the order of the rows. So
   it's only tested that nothing left out is worse than the plan's worst point. The rows and the best
   order are compared with typing out every stage as a step, and trying every order.

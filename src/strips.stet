@@ -1,15 +1,22 @@
 // The hull is cut across into thin strips. Within a strip, weight and buoyancy are taken as even.
-import ./ship { Block, Ship }
+import ./ship { Block, Limit, Limits, Ship }
 import ./units { Metres, Position, Tonnes }
 
 // No strip is longer than the hull divided by this, rounded up to a millimetre.
 const strips_per_length = 400
 
+// A shear limit is almost nothing where it's under the ship's largest divided by this.
+const taper_ratio = 100
+
+// A taper gets no cut of its own where its limit is under this. Rounding a weight, the buoyancy and
+// the limit to kilograms can add 2.5 kg to a shear, which is 2 points of this limit.
+const least_taper_limit: Tonnes = 0.125
+
 // The strips' edges, from stern to bow. Strip i lies between cuts i and i + 1.
 pub type Cuts = List<Position> where it.size >= 2 and every i in 1..it.size { it[i - 1] < it[i] }
 
 // Cuts wherever anything in the ship's file begins, ends or bends, since shear peaks at such
-// places, and evenly between them.
+// places, and closely along a tapered limit. The other cuts are spaced evenly between those.
 pub fn cut_hull(ship: Ship) -> Cuts {
   claim follows_ship(result, ship)
 
@@ -23,8 +30,38 @@ fn landmarks(ship: Ship) -> Cuts {
   for limit in ship.limits { marks.push(limit.x) }
   for block in ship.lightship { marks.extend([block.from, block.to]) }
   for hold in ship.holds { marks.extend([hold.from, hold.to]) }
+  marks.append(taper_marks(ship.limits))
   marks.sort()
   marks.dedup()
+  marks
+}
+
+// Shear really curves a little across a strip. That's lost in an ordinary limit, but where one is
+// almost nothing, it can put the worst share well inside a strip.
+fn taper_marks(limits: Limits) -> List<Position> {
+  largest = limits.map(row => row.shear).max() else panic("there are two or more rows")
+  var marks = List<Position>()
+  for i in 1..limits.size {
+    (aft, fore) = (limits[i - 1], limits[i])
+    (tip, root) = if aft.shear < fore.shear { (aft, fore) } else { (fore, aft) }
+    if i128(tip.shear.units) * taper_ratio < largest.units { marks.append(grade(tip, root)) }
+  }
+
+  marks
+}
+
+// Returns a place each time that the shear limit has risen by a quarter, from `tip` toward `root`.
+fn grade(tip: Limit, root: Limit) -> List<Position> {
+  (low, high) = (i128(tip.shear.units), i128(root.shear.units))
+  length = (root.x - tip.x).units.abs()
+  var marks = List<Position>(), level = max(low + low / 4, i128(least_taper_limit.units))
+  while level < high {
+    // This rounds away from the tip, so that the limit there has reached the level.
+    distance = Metres.units(Int(((level - low) * length + high - low - 1) / (high - low)))
+    marks.push(if tip.x < root.x { tip.x + distance } else { tip.x - distance })
+    level += level / 4
+  }
+
   marks
 }
 

@@ -17,6 +17,19 @@ test "a hull that's shorter than 400 mm is cut at every millimetre" {
   expect cut_hull(ship.parse_ship(short)) == [0, 0.001, 0.002, 0.003, 0.004]
 }
 
+fn cuts_with_stern_limit(shear: Tonnes) -> Cuts {
+  var tapered = barge()
+  tapered.limits[0].shear = shear
+  cut_hull(tapered)
+}
+
+// The limit at the bow is 2,000 t, so it rises by about 20 kg a millimetre.
+test "only a shear limit that's under a hundredth of the largest gets more cuts" {
+  expect cuts_with_stern_limit(20) == cut_hull(barge())
+  expect cuts_with_stern_limit(19.999) != cut_hull(barge())
+  expect cuts_with_stern_limit(0.001)[..6] == [0, 0.007, 0.008, 0.01, 0.013, 0.016]
+}
+
 test "a weight that doesn't divide evenly loses nothing" {
   blocks = [Block { name: "Ore", from: 1, to: 4, tonnes: 1 }]
   expect spread(blocks, [0, 1, 2, 3, 4, 5]) == [0, 0.333, 0.333, 0.334, 0]
