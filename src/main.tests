@@ -624,6 +624,87 @@ test "so does a stage before --from" with scenarios {
   })
 }
 
+test "a plan that fails only before --from says which step it is" with scenarios {
+  with_tool(() => {
+    write_plan("Lighten", [("Too much", `"Middle": 7000`), ("Land some", `"Middle": 3000`)])
+    stdout = """
+      Box barge: Lighten, from step 2
+
+      Step             Aboard t  Aft m  Fore m  Shear  at m  Bending  at m
+         2  Land some     3,000   2.44    2.44  37.5%  25.0    46.9%  50.0  sagging
+
+      Worst step: 2, Land some.
+      Worst point: sagging of 18,750 t·m at 50.0 m is 46.9% of the limit there, 40,000 t·m.
+      In each solved step, shear and bending return to zero at both ends within 0.01 t and 1 t·m.
+      Earlier steps over a limit: 1.
+      The plan fails: 1 step is over a limit.
+
+      """
+    expect run_command("ship plan --from 2") == CommandResult { exit_code: 1, stdout }
+  })
+}
+
+test "earlier steps are listed by their fault, and a flagged row's step isn't" with scenarios {
+  with_tool(() => {
+    write_plan("Ups and downs", [
+      ("Too much", `"Middle": 7000`),
+      ("Sunk", `"Middle": 19000`),
+      ("Half", `"Middle": 3000`),
+      ("Too much again", `"Middle": 7200`),
+      ("Still too much", `"Middle": 7000`),
+      ("Land some", `"Middle": 6000`),
+    ])
+    stdout = """
+      Box barge: Ups and downs, from step 5
+
+      Step                  Aboard t  Aft m  Fore m  Shear  at m  Bending  at m
+         5  Still too much     7,000   4.39    4.39  87.5%  25.0   109.4%  50.0  sagging  OVER LIMIT
+         6  Land some          6,000   3.90    3.90  75.0%  25.0    93.8%  50.0  sagging
+
+      Worst step: 5, Still too much.
+      Worst point: sagging of 43,750 t·m at 50.0 m is 109.4% of the limit there, 40,000 t·m.
+      In each solved step, shear and bending return to zero at both ends within 0.01 t and 1 t·m.
+      Earlier steps over a limit: 1, 4.
+      Earlier steps unsolved: 2.
+      The plan fails: 3 steps are over a limit, and 1 step is unsolved.
+
+      """
+    expect run_command("ship plan --from 5") == CommandResult { exit_code: 1, stdout }
+  })
+}
+
+test "with --stages, an earlier step's stages can put it on both lines" with scenarios {
+  with_tool(() => {
+    write_plan("All at once", [
+      ("Empty", ""),
+      ("Fill all three", `"Aft": 5000, "Middle": 7000, "Fore": 5000`),
+      ("Top up the middle", `"Aft": 5000, "Middle": 8000, "Fore": 5000`),
+    ])
+    start = """
+      Box barge: All at once, from step 3
+
+      Step                     Aboard t  Aft m  Fore m  Shear  at m  Bending  at m
+         3  Top up the middle    18,000   9.76    9.76  25.0%  25.0    25.0%  50.0  hogging
+
+      Worst step: 3, Top up the middle.
+      Worst point: shear of 500 t at 25.0 m is 25.0% of the limit there, 2,000 t.
+      In each solved step, shear and bending return to zero at both ends within 0.01 t and 1 t·m.
+
+      """
+    expect run_command("ship plan --from 3")
+      == CommandResult { stdout: start + "Every step is within the limits.\n" }
+
+    ending = """
+      Earlier steps over a limit: 2.
+      Earlier steps unsolved: 2.
+      The plan fails: 1 step is over a limit, and 1 step is unsolved.
+
+      """
+    expect run_command("ship plan --from 3 --stages")
+      == CommandResult { exit_code: 1, stdout: start + ending }
+  })
+}
+
 test "there's no worst point if only steps before --from are solved" with scenarios {
   with_tool(() => {
     write_file("plan", plan_json([`"Middle": 7000`, `"Middle": 19000`]))
