@@ -1,10 +1,7 @@
 # Notes
 
 ## Open questions about the spec
-- With `--from N`, should the report say which earlier step fails the plan? It's to speak only of step N
-  and later, but rules 5 and 8 forbid calling a plan safe while any step is at fault. So the verdict, its
-  counts and the exit code are the whole plan's, and a report can fail with no row flagged. For now, the
-  chart's bars show that step, and so does a run without `--from`.
+None.
 
 ## Rules that must always hold
 1. The cargo that's spread along the hull adds up exactly to the manifest, and lies in its own hold.
@@ -22,6 +19,7 @@
 10. A stage's figures are exactly those that its load gets as a step of its own.
 11. A row has the same number and figures with `--from` as without it.
 12. With `--from N`, the worst point is the worst of step N and those after it.
+13. Every step that the verdict counts is flagged in a row or listed as earlier, and no other is.
 
 ## Other rules
 - A ship has one set of limits. To try those for harbour and for sea, run with two ship files.

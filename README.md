@@ -50,8 +50,14 @@ and names the worst point among them. With `--stages`, it opens with step N's pa
 has cards for the same rows, and keeps the earlier steps' bars, faded and marked "done".
 
 **The verdict and the exit code are still the whole plan's.** If an earlier step is over a limit or
-unsolved, the plan fails though no row is flagged. The chart's bars show which step it is, and so does
-a run without `--from`. What would be refused in the files is still refused, in any step.
+unsolved, the plan fails though no row is flagged, and the report lists that step above the verdict:
+
+    Earlier steps over a limit: 1, 4.
+    Earlier steps unsolved: 2.
+    The plan fails: 2 steps are over a limit, and 1 step is unsolved.
+
+A line with no steps is left out. With `--stages`, a stage's fault lists its step, perhaps on both lines.
+The chart shows those faults by its bars. What would be refused in the files is still refused, in any step.
 
 ## The two files
 Both are JSON, in metres and tonnes. Positions rise toward the bow, from any origin.
@@ -130,6 +136,9 @@ Proved of `--from N`:
 - Once the plan is judged, `--from` changes no row. The rows to report are just those of step N and
   later, in their order, and the worst point is the worst of those that are solved.
 - Every row that was judged counts toward the verdict and the exit code, including those before step N.
+- A step is among those over a limit, or those unsolved, just when one of its rows is. Each such step is
+  either in the list of earlier ones or has such a row to report, and no other step is in that list. Its
+  numbers rise. Printing the lists, the rows' flags and the verdict's counts is only tested.
 
 Checked on every step and stage, with a proof that no solved step escapes the check:
 - Shear and bending return to zero at both ends, within the tolerance.
@@ -148,7 +157,7 @@ Only tested:
 - With `--stages`, that every step still gets a row, which stages get one, and the order of the rows. So
   it's only tested that nothing left out is worse than the plan's worst point. The rows and the best
   order are compared with typing out every stage as a step, and trying every order.
-- How the verdict counts steps, and the refusal of more than 10 changes.
+- The refusal of more than 10 changes.
 - Reading the files and `--from`, refusing bad ones, and that the chart never replaces an input.
 - All that's printed or drawn, including that the chart shows every step and the report's worst point,
   and what `--from` leaves out or fades.

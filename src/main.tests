@@ -605,6 +605,8 @@ test "steps before --from aren't described, but still fail the plan" with scenar
       Worst step: 3, Load.
       Worst point: sagging of 37,500 t·m at 50.0 m is 93.8% of the limit there, 40,000 t·m.
       In each solved step, shear and bending return to zero at both ends within 0.01 t and 1 t·m.
+      Earlier steps over a limit: 1.
+      Earlier steps unsolved: 2.
       The plan fails: 1 step is over a limit, and 1 step is unsolved.
 
       """

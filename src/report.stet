@@ -1,10 +1,10 @@
 // The printed report: a line for each step and stage that's shown, then the worst point of those,
-// and the verdict on the whole plan.
+// any earlier steps that are at fault, and the verdict on the whole plan.
 import printf
 import unicode { Align }
 import ./plan { Plan }
 import ./ship { Ship, total_mass }
-import ./study { Condition, Study }
+import ./study { Condition, Study, Verdict }
 import ./wording { exact, percent, position }
 
 table Column | heading: Str | align: Align {
@@ -73,6 +73,11 @@ fn findings(ship: Ship, study: Study) -> List<Text> {
   }
 
   lines.push(wording.describe_tolerance(ship))
+  for (verdict, fault) in [(Verdict.over_limit, "over a limit"), (Verdict.unsolved, "unsolved")] {
+    steps = study.earlier_steps_with(verdict).map(step => "{step}")
+    if not steps.is_empty() { lines.push("Earlier steps {fault}: {steps.join(", ")}.") }
+  }
+
   lines.push(wording.describe_verdict(study))
   lines
 }

@@ -234,6 +234,40 @@ pub fn Study.reported_rows(self) -> List<read Condition> {
   rows
 }
 
+// The steps that the plan's verdict counts. Each is there once, however many of its rows have this
+// verdict.
+pub fn Study.steps_with(self, verdict: Verdict) -> List<StepNumber> {
+  claim every i in 1..result.size { result[i - 1] < result[i] }
+  claim every step: StepNumber {
+    result.has(step) == @conditions.any(row => row.number == step and row.verdict() == verdict)
+  }
+
+  var steps = List<StepNumber>()
+  for row in @conditions {
+    if row.verdict() == verdict { steps.push(row.number) }
+  }
+
+  steps.sort()
+  steps.dedup()
+  steps
+}
+
+// Those of them that have no row in the report.
+pub fn Study.earlier_steps_with(self, verdict: Verdict) -> List<StepNumber> {
+  claim every i in 1..result.size { result[i - 1] < result[i] }
+  claim every step in result { step < @first_step }
+
+  // The harm that must never happen: the verdict counts a step that the report doesn't point to,
+  // or the report blames one that it doesn't count.
+  claim every step: StepNumber {
+    @steps_with(verdict).has(step)
+      == (result.has(step)
+        or @reported_rows().any(row => row.number == step and row.verdict() == verdict))
+  }
+
+  @steps_with(verdict).filter(step => step < @first_step)
+}
+
 // The worst point that the report names, and that the chart marks.
 pub fn Study.closest(self) -> Closest? {
   claim result == @closest_from(@first_step)

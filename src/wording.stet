@@ -2,7 +2,7 @@
 import ./girder
 import ./ship { Name, Ship }
 import ./strain { Strain }
-import ./study { BestOrder, Condition, Study, Unsolved, Verdict }
+import ./study { BestOrder, Condition, Study, Unsolved }
 import ./units { Metres }
 
 // Rounds a result to the places that mean something at its size.
@@ -62,8 +62,8 @@ pub fn describe_verdict(study: Study) -> Text {
   claim (result == "Every step is within the limits.") == study.is_safe()
 
   if study.is_safe() { return "Every step is within the limits." }
-  over = count_steps(study, :over_limit)
-  unsolved = count_steps(study, :unsolved)
+  over = study.steps_with(:over_limit).size
+  unsolved = study.steps_with(:unsolved).size
 
   var faults = List<Text>()
   if over > 0 {
@@ -75,15 +75,6 @@ pub fn describe_verdict(study: Study) -> Text {
   }
 
   "The plan fails: {faults.join(", and ")}."
-}
-
-// A step counts once, however many of its rows have this verdict.
-fn count_steps(study: Study, verdict: Verdict) -> Size {
-  Set.of(study.conditions.filter_map(row => if row.verdict() == verdict {
-    row.number
-  } else {
-    none
-  })).size
 }
 
 // An unsolved step may well be worse than any that was solved, so this says when there are some.
