@@ -1,3 +1,4 @@
+import ./fonts { Font }
 import ./samples { barge, barge_from, barge_json, barge_plan_json, other_sterns, plan_json }
 import ./stages
 import ./svg { Point }
@@ -315,4 +316,48 @@ test "a long title is cut short before its ending" {
   [title] = texts(chart_from(2, barge_plan_json.replace("first", "x".repeat(200))), "title")
     else panic("a chart has one title")
   expect title.ends_with("x…, from step 2") and svg.text_width(title, 26) <= content_width
+}
+
+// Returns where a text's words begin and end, when they're drawn in this font.
+fn extent(tag: Str, font: Font, font_size: F64) -> (F64, F64) {
+  words = (tag.cut('>').1 else "").trim_suffix("</text>")
+    .replace("&lt;", "<")
+    .replace("&gt;", ">")
+    .replace("&quot;", "\"")
+    .replace("&#39;", "'")
+    .replace("&amp;", "&")
+  width = if tag.contains(" textLength=") {
+    number(attribute(tag, "textLength"))
+  } else {
+    font.width(words, font_size)
+  }
+
+  x = number(attribute(tag, "x"))
+  if attribute(tag, "class").words().has("end") { (x - width, x) } else { (x, x + width) }
+}
+
+fn check_title(drawing: Str, first_step: Int, font: Font) {
+  [title] = tags(drawing, "text class='title'") else panic("a chart has one title")
+  expect title.ends_with(", from step {first_step}</text>")
+  expect extent(title, font, 26).1 <= page_width
+}
+
+fn check_headings(drawing: Str, font: Font) {
+  for card in cards(drawing) {
+    [heading, standing] = tags(card, "text class='heading") else panic("a card has one of each")
+    expect extent(heading, font, 15).1 < extent(standing, font, 15).0
+  }
+}
+
+test "a title in capitals keeps its step number on the page" {
+  name = "HAMPTON ROADS TO HAMBURG COKING COAL LOADING SEQUENCE ON SUMMER DRAUGHT"
+  vessel = Ship { ..barge(), name: "MV OCEAN COMMANDER" }
+  drawing = chart_from(12, plan_json(List.filled(18, "")).replace("Trial", name), vessel)
+  check_title(drawing, 12, :liberation)
+}
+
+test "a heading in capitals stays clear of UNSOLVED" {
+  name = "COMMENCE LOADING NUMBER TWO CARGO HOLD AND PUMP OUT"
+  drawing = chart_of(plan_json(["", `"Middle": 30000`, ""]).replace("Load", name))
+  check_headings(drawing, :liberation)
 }
