@@ -361,3 +361,88 @@ test "a heading in capitals stays clear of UNSOLVED" {
   drawing = chart_of(plan_json(["", `"Middle": 30000`, ""]).replace("Load", name))
   check_headings(drawing, :liberation)
 }
+
+// A name is made of runs of characters, since it takes many wide ones to fill a line.
+type Ascii = u8 where ' ' <= it <= '~'
+type Letter = ascii(Ascii) | ligature | other(Char)
+type RunLength = Int where 1 <= it <= 120
+type Runs = List<(Letter, RunLength)> where it.size <= 3
+
+fn spell(runs: Runs) -> Text {
+  var name = "A"
+  for (letter, length) in runs {
+    char = match letter {
+      :ascii(byte) => Char(byte)
+      :ligature => 'Œ'
+      :other(other) => other
+    }
+
+    for _ in 0..length { name.push_char(char) }
+  }
+
+  name
+}
+
+// From step 2, the cards are within the limits, over them, unsolved and part-way. The later the
+// first step, the fewer and wider they are.
+fn chart_with_names(name: Str, first_step: Int) -> Text {
+  var vessel = Ship { ..barge(), name }
+  vessel.holds[1].name = name
+  (middle, aft) = (vessel.holds[1], vessel.holds[0])
+  cargoes = [(0, 0), (3000, 0), (7000, 1), (30_000, 1)].map(((in_middle, in_aft)) => {
+    [(middle, in_middle), (aft, in_aft)]
+      .map(((hold, tonnes)) => ship.Block {
+        name: hold.name,
+        from: hold.from,
+        to: hold.to,
+        tonnes: Tonnes.units(1000 * tonnes),
+      })
+      .filter(block => block.tonnes > 0)
+  })
+
+  loading = Plan { name, water_density: 1, steps: cargoes.map(cargo => plan.Step { name, cargo }) }
+  chart(vessel, loading, Study { ..stages.study_stages(vessel, loading), first_step })
+}
+
+type LaterStep = Int where 2 <= it <= 4
+
+test "whatever the names, the title's ending is whole, and each heading is clear of its standing" (
+  runs: Runs,
+  first_step: LaterStep,
+) {
+  drawing = chart_with_names(spell(runs), first_step)
+  for font in Font.all {
+    check_title(drawing, first_step, font)
+    check_headings(drawing, font)
+  }
+}
+
+// It would draw "from step 12" as "21 pets morf".
+test "a name can't turn the title's ending round" {
+  [title] = texts(chart_with_names("Barge\u{202e}", 2), "title") else panic("a chart has one title")
+  expect not title.contains("\u{202e}")
+}
+
+test "a long name of any one letter stays on the page, and clear of the bars" {
+  letter = Char(u8(each(33..=126)))
+  drawing = chart_with_names("{letter}".repeat(200), 2)
+  (top, _) = drawing.cut_text("<rect class='lightship'")
+  for font in Font.all {
+    check_title(drawing, 2, font)
+    check_headings(drawing, font)
+    for line in tags(top, "text class='lead'") { expect extent(line, font, 16).1 <= page_width }
+    for note in tags(top, "text class='note'") { expect extent(note, font, 12).1 <= content_width }
+    for label in tags(top, "text class=''") + tags(top, "text class='strong'") {
+      expect extent(label, font, 12).1 < 260
+    }
+  }
+}
+
+test "the examples' titles and headings aren't cut short, nor their steps' labels" {
+  (ship_json, steps) =
+    each((barge_json, barge_plan_json), (samples.bulker_json, samples.bulker_plan_json))
+  drawing = chart_from(2, steps, ship.parse_ship(ship_json))
+  for line in drawing.lines() {
+    expect not line.contains("…") or (line.contains("part-way") and not line.contains("heading"))
+  }
+}
