@@ -20,6 +20,7 @@ None.
 11. A row has the same number and figures with `--from` as without it.
 12. With `--from N`, the worst point is the worst of step N and those after it.
 13. Every step that the verdict counts is flagged in a row or listed as earlier, and no other is.
+14. The drawn chart shows the whole of its "from step N".
 
 ## Other rules
 - A ship has one set of limits. To try those for harbour and for sea, run with two ship files.
@@ -60,4 +61,7 @@ None.
 - With `--from`, the report says "Worst solved step" only if one of its own rows is unsolved.
 - With `--from`, the bars and the cards keep the whole plan's scales. Earlier bars, part-way ones too, are
   faded and marked "done", but a share that's over its limit, or "UNSOLVED", stays in full red.
-- If the chart's title is too long, the names are cut short, and never its "from step N".
+- Names on the chart are cut short to fit, by their letters' widths in a wide font, so in Arial they stop
+  a little early. A card's heading stays clear of its share or "UNSOLVED".
+- A title or a card's heading with a character that isn't Latin is squeezed or stretched to a set width,
+  since its font can't be known. That needs a viewer that follows SVG's `textLength`, as browsers do.

@@ -21,7 +21,7 @@ const content_width = page_width - 2 * margin
 const gutter = 16.0
 const card_height = 564.0
 
-// Sentences wrap well short of the page's edge, since names in capitals are wider than the guess.
+// Sentences wrap well short of the page's edge, since some characters' widths are only guessed.
 const sentence_width = 0.75 * content_width
 
 // What every card is drawn from.
@@ -94,7 +94,7 @@ fn document(title: Str, height: F64, drawing: Html) -> Html {
 fn headline(names: Str, study: Study) -> (Html, F64) {
   ending = wording.title_ending(study)
   title = svg.shorten(names, 26, content_width - svg.text_width(ending, 26)) + ending
-  var drawing = svg.text("title", margin, 46, title)
+  var drawing = svg.fitted_text("title", margin, 46, title, 26)
   tone = if study.is_safe() { "" } else { "alarm" }
   drawing.add(svg.text("lead strong {tone}", margin, 76, wording.describe_verdict(study)))
   lines = worst_point_lines(study)
@@ -142,7 +142,7 @@ fn legend(y: F64) -> Html {
   for (swatch, label) in keys {
     drawing.add(svg.rect(swatch, Rect { left: x, top: y - 10, width: 18, height: 12 }))
     drawing.add(svg.text("", x + 24, y, label))
-    x += 44 + svg.text_width(label, 12)
+    x += 44 + 7.2 * F64(label.size)
   }
 
   note = "The stern is at the left. Solved steps share their scales, and the worst is outlined."
@@ -209,9 +209,9 @@ fn card_heading(condition: Condition, width: F64) -> Html {
   }
 
   tone = if condition.verdict() == :within_limits { "" } else { "alarm" }
-  room = width - 44 - svg.text_width(standing, 17)
+  room = width - 44 - svg.text_width(standing, 15)
   Html.join([
-    svg.text("heading", 16, 27, svg.shorten(wording.label(condition), 15, room)),
+    svg.fitted_text("heading", 16, 27, svg.shorten(wording.label(condition), 15, room), 15),
     svg.text("heading end {tone}", width - 16, 27, standing),
     svg.text("quiet", 16, 46, facts),
   ])

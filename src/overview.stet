@@ -32,7 +32,7 @@ pub fn overview(study: Study, width: F64) -> Html {
   for index, condition in study.conditions {
     top = row_top(index)
     is_done = not study.reports(condition)
-    name = svg.shorten(wording.label(condition), 12, names_width - 24)
+    name = svg.shorten(wording.label(condition), 12, names_width - 18)
     style = if closest?.index == index { "strong" } else { "" }
     drawing.add(fade_if(is_done, svg.text(style, 16, top + 18, name)))
     if is_done {

@@ -1,5 +1,6 @@
 // The shapes, text and scales that the chart is drawn with. All sizes are in pixels.
 import markup
+import printf
 import unicode
 import unicode/wrapping
 
@@ -64,16 +65,52 @@ pub fn window(area: Rect, content: Html) -> Html {
   "<svg x='{place.0}' y='{place.1}' width='{size.0}' height='{size.1}'>\n{content}</svg>\n"
 }
 
-// The reader's font isn't known, so this is a generous guess.
-pub fn text_width(words: Str, font_size: F64) -> F64 {
-  F64(unicode.display_width(words)) * font_size * 0.6
+// The most that a character takes, as a share of the font's size. The reader's font isn't known, so
+// these allow for bold DejaVu Sans, which is wide. Returns none for other scripts and symbols.
+table widest(char: Char) -> F64? {
+  ' ' or '\'' or ',' or '.' or '/' or 'I' or 'i' or 'j' or 'l' => 0.38
+  '!' or '(' or ')' or '-' or ':' or ';' or 'f' or 'r' or 't' => 0.5
+  'c' or 's' or 'z' or 'J'                    => 0.6
+  '%' or '@' or 'M' or 'W' or 'm' or 'w'      => 1.11
+  '0'..='9' or 'a'..='z' or 'E' or 'F' or 'L' or 'T' => 0.72
+  'A'..='C' or 'K' or 'P' or 'R' or 'S' or 'V' or 'X'..='Z' => 0.78
+  ' '..='~'                                   => 0.88
+  '¡'..='ſ' or '–' or '—' or '‘'..='”' or '…' => 1.17
+  else                                        => none
 }
 
+fn char_width(char: Char) -> F64 {
+  widest(char) else match unicode.char_width(char) {
+    0 => 0
+    1 => if unicode.is_upper(char) { 0.95 } else { 0.8 }
+    else => 1.25
+  }
+}
+
+// This errs on the wide side, but is only a guess where `widest` has none.
+pub fn text_width(words: Str, font_size: F64) -> F64 {
+  words.char_list().map(char => char_width(char)).sum() * font_size
+}
+
+// Draws words so that they never take more than their `text_width`. If that's a guess, they're
+// squeezed or stretched to four fifths of it, which is about what Arial takes.
+pub fn fitted_text(style: Str, x: F64, y: F64, words: Str, font_size: F64) -> Html {
+  if words.char_list().all(char => widest(char) is not none) { return text(style, x, y, words) }
+  width = px(0.8 * text_width(words, font_size))
+  """
+    <text class='{style}' x='{px(x)}' y='{px(y)}' textLength='{width}' lengthAdjust='spacingAndGlyphs'>{words}</text>
+
+    """
+}
+
+// Control characters are replaced, since one that turns text round would garble what follows it.
 pub fn shorten(words: Str, font_size: F64, width: F64) -> Text {
-  if text_width(words, font_size) <= width { return words }
-  var kept = ""
-  for char in words.chars {
-    if text_width("{kept}{char}…", font_size) > width { break }
+  plain = printf.replace_control_chars(words)
+  if text_width(plain, font_size) <= width { return plain }
+  var kept = "", used = text_width("…", font_size)
+  for char in plain.chars {
+    used += char_width(char) * font_size
+    if used > width { break }
     kept.push_char(char)
   }
 
@@ -95,9 +132,10 @@ test "ticks are round, and fall inside the scale" {
 
 test "a long name is cut to fit" {
   expect shorten("Hold 1", 10, 40) == "Hold 1"
-  expect shorten("Fore ballast", 10, 40) == "Fore …"
+  expect shorten("HOLD 1", 10, 40) == "HOL…"
+  expect shorten("Fore ballast", 10, 40) == "Fore…"
 }
 
 test "a long sentence is wrapped to fit" {
-  expect wrap("Aft, Fore ballast, Forepeaktank.", 10, 62) == ["Aft, Fore", "ballast,", "Forepeakt…"]
+  expect wrap("Aft, Fore ballast, Forepeaktank.", 10, 62) == ["Aft, Fore", "ballast,", "Forepea…"]
 }
