@@ -757,3 +757,21 @@ test "from any step, the rows are the last ones of the whole report" with scenar
     }
   })
 }
+
+test "a bad line of a manifest is refused by its step's number and its hold" with scenarios {
+  with_tool(() => {
+    for (manifest, fault) in [
+      (`"Middle": -1`, "must be from 0 to 10,000,000 t"),
+      (
+        `"Aft": 100, "Middle": 3000.0001, "Fore": 100`,
+        "must have at most 3 digits after the point",
+      ),
+      (`"Middle": null`, "is null"),
+      (`"Middle": 1, "Aft": 1, "Middle": 2`, "appears twice"),
+    ] {
+      write_plan("A slip", [("Empty", ""), ("Fill", manifest)])
+      stderr = "hull-loads: in the plan's file, step 2, hold 'Middle': {fault}\n"
+      expect run_command("ship plan") == CommandResult { exit_code: 2, stderr }
+    }
+  })
+}
