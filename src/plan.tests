@@ -51,3 +51,85 @@ test "refuses a plan with no steps" {
     message: `"steps": needs one or more`,
   }
 }
+
+type StepIndex = Int where 0 <= it < 12
+
+// Returns why a plan of twelve steps is refused, when the one at `index` is written like this.
+fn step_refusal(index: StepIndex, step: Str, holds: [Hold], before: Str = "") -> Text {
+  var steps = List.filled(12, Text(`{"name": "Fine", "manifest": {"Aft": 1}}`))
+  steps[index] = step
+  source = before + `{"name": "Trial", "steps": [` + steps.join(", ") + "]}"
+  _ = parse_plan(source, holds) catch e { return e.message }
+  "accepted"
+}
+
+test "whatever is wrong with a step, the message begins with its number, counting from 1" {
+  index: StepIndex = each(0, 1, 11)
+  for step in [
+    "null",
+    "3",
+    "[]",
+    `{"name": "A"}`,
+    `{"manifest": {}}`,
+    `{"name": " ", "manifest": {}}`,
+    `{"name": null, "manifest": {}}`,
+    `{"name": "\ud800", "manifest": {}}`,
+    `{"name": "A", "name": "B", "manifest": {}}`,
+    `{"name": "A", "manifest": null}`,
+    `{"name": "A", "manifest": []}`,
+    `{"name": "A", "manifets": {}}`,
+    `{"name": "A", "manifest": {}, "manifest": {}}`,
+    `{"name": "A", "manifest": {}, "manifest.Aft": 1}`,
+    `{"name": "A", "manifest": {"\ud800": 1}}`,
+    `{"name": "A", "manifest": {"Deck": 1}}`,
+    `{"name": "A", "manifest": {"Aft": 10000000, "Fore": 1}}`,
+  ] {
+    message = step_refusal(index, step, barge().holds)
+    expect message.starts_with("step {index + 1}:") or message.starts_with("step {index + 1},")
+    expect not message.contains("steps[")
+      and not message.contains("*")
+      and not message.contains("hold 'm")
+  }
+}
+
+table BadTonnes | written: Str {
+  negative      | "-1"
+  too_fine      | "0.0001"
+  too_heavy     | "1e999"
+  nothing       | "null"
+  words         | `"some"`
+  nested        | `{"Aft": [1]}`
+  given_twice   | "1"
+}
+
+// As some programs write JSON, with every character escaped.
+fn escaped(name: Str) -> Text {
+  name.char_list()
+    .map(char => if Int(char) > 0xffff { "{char}" } else { "\\u{Int(char).hex(4)}" })
+    .join("")
+}
+
+test "whatever is wrong with a line of a manifest, the message has its step and its whole hold" (
+  index: StepIndex,
+  name: Text,
+  is_long: Bool,
+  is_escaped: Bool,
+  has_byte_order_mark: Bool,
+  tonnes: BadTonnes,
+) {
+  hold = Hold { name: "No. {name}{if is_long { "ø".repeat(100) } else { "" }}", from: 0, to: 1 }
+  key = if is_escaped { "\"{escaped(hold.name)}\"" } else { json.quote(hold.name) }
+  first = if tonnes == :given_twice { "{key}: 1, " } else { "" }
+  manifest = "\{{first}\"Aft\": 1, {key} :\n {tonnes.written}, \"Fore\": 1}"
+  message = step_refusal(
+    index,
+    "\{\"name\": \"A\", \"manifest\": {manifest}}",
+    barge().holds + [hold],
+    before: if has_byte_order_mark { "\u{feff}" } else { "" },
+  )
+  expect message.starts_with("step {index + 1}, hold '{hold.name}', line 2: ")
+}
+
+test "a field outside the steps isn't taken for one" {
+  expect refusal(`"steps"`, `"steps[1]": 1, "steps"`).starts_with("line 3: ")
+}
