@@ -52,6 +52,8 @@ None.
 - A step counts as over a limit if its end or any stage is, even when its best order is within, and
   likewise as unsolved. It counts at most once as each.
 - An unknown field, an unknown hold, or a hold that's named twice is refused.
+- A message about a step calls it "step 2", counting from 1, and one about a line of a manifest names its
+  hold. A file that isn't JSON is refused by its line. The ship's lists count from 0, as in "holds[0]".
 - The chart is saved even if the plan fails, and never over one of the inputs.
 - In the chart's side view, the table's last draught stands in for the deck. Each hold is drawn in the
   highest row where it overlaps no earlier one in the file, and none is marked as changed in step 1.

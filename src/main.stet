@@ -76,7 +76,7 @@ fn run(options: Options) -> Bool {
   }
 
   if options.first_step > loading.steps.size {
-    fail Failure.bad_input("--from is past the plan's last step, {loading.steps.size}")
+    fail Failure.bad_input("--from is past the plan's last step, step {loading.steps.size}")
   }
 
   whole = judge(vessel, loading, options.stages) catch Invalid(e) {

@@ -725,6 +725,9 @@ test "a --from that isn't one of the steps is bad input, and saves no chart" wit
       expect result.stderr.cut('\n').0.contains("--from")
       expect read_file("out.svg") is none
     }
+
+    expect run_command("ship plan --from 5").stderr
+      == "hull-loads: --from is past the plan's last step, step 4\n"
   })
 }
 

@@ -25,7 +25,36 @@ data WrittenStep { name: Name, manifest: Map<Text, Mass> }
 WrittenPlan is Json
 
 pub fn parse_plan(source: [u8], holds: [Hold]) -> Plan {
-  lay_out(ship.decode<WrittenPlan>(source), holds)
+  lay_out(ship.decode<WrittenPlan>(source, e => describe_in_step(e, source) else "{e}"), holds)
+}
+
+// Says where an error is as the report would, since the reader's own "steps[1].manifest.*" counts
+// from 0 and hides the hold. Returns none if it isn't in a step.
+fn describe_in_step(error: json.Error, source: [u8]) -> Text? {
+  // The logged path holds no name from the file, so none can pass for a step. But for text that
+  // isn't Unicode, it's just "*".
+  path = if error.logged_path().starts_with("*") { error.path[..] } else { error.logged_path() }
+  (index, some(rest)) = (try path.strip_prefix("steps[")).cut(']') else return none
+  within = if rest.strip_prefix(".manifest.*") is some(line) {
+    ", hold '{try name_before(source, try error.offset)}'{line}"
+  } else {
+    rest.replace(".", ", ")
+  }
+
+  "step {(try index.to_int()) + 1}{within}: {error.reason}"
+}
+
+// Returns the name of the member whose value starts at `offset`. An error's own path would cut a
+// long one short, and leave its escapes in.
+fn name_before(source: [u8], offset: Size) -> Text? {
+  written = (try source.first_items(offset).trim_end().strip_suffix(":")).trim_end()
+  for start in reverse 1..written.size - 1 {
+    if written[start] == '"' and written[start - 1] != '\\' {
+      return json.unquote(try written[start..].utf8())
+    }
+  }
+
+  none
 }
 
 fn lay_out(written: WrittenPlan, holds: [Hold]) -> Plan {

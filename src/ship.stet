@@ -61,19 +61,20 @@ pub fn Ship.deepest_draught(self) -> Metres { @draughts[@draughts.size - 1] }
 
 pub fn total_mass(blocks: [Block]) -> Tonnes { blocks.sum(block => block.tonnes) }
 
-pub fn decode<T: Json + Owned>(source: [u8]) -> T {
+// `describe` words the error if the source is JSON, but isn't a T.
+pub fn decode<T: Json + Owned>(source: [u8], describe: fn(json.Error) -> Text) -> T {
   json.decode_strict<T>(source, accepts_non_finite: false) catch e {
     if e.cause is :not_json and e.offset is some(offset) {
       line = source.first_items(offset).count(byte => byte == '\n') + 1
       fail Invalid { message: "line {line}: this isn't valid JSON" }
     }
 
-    fail Invalid { message: "{e}" }
+    fail Invalid { message: describe(e) }
   }
 }
 
 pub fn parse_ship(source: [u8]) -> Ship {
-  ship = decode<Ship>(source)
+  ship = decode<Ship>(source, e => "{e}")
   ship.check_sections()
   ship.check_lightship()
   ship.check_holds()
