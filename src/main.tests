@@ -778,3 +778,32 @@ test "a bad line of a manifest is refused by its step's number and its hold" wit
     }
   })
 }
+
+test "a lightship that weighs under 1 t in all is refused, and one of 1 t is taken" with scenarios {
+  with_tool(() => {
+    stderr = "hull-loads: in the ship's file, the lightship must weigh at least 1 t and at most 10,000,000 t\n"
+    write_plan("One pour", [("Fill", "")])
+    write_file("ship", json.encode(samples.scaled_bulker(10)))
+    expect run_command("ship plan") == CommandResult { exit_code: 2, stderr }
+
+    with_deck = `"tonnes": 0.6}, {"name": "Deck", "from": 0, "to": 100, "tonnes": `
+    write_plan("One pour", [("Fill", `"Middle": 3000`)])
+    write_file("ship", barge_json.replace(`"tonnes": 2000`, with_deck + "0.399"))
+    expect run_command("ship plan") == CommandResult { exit_code: 2, stderr }
+
+    write_file("ship", barge_json.replace(`"tonnes": 2000`, with_deck + "0.4"))
+    stdout = """
+      Box barge: One pour
+
+      Step        Aboard t  Aft m  Fore m  Shear  at m  Bending  at m
+         1  Fill     3,000   1.46    1.46  37.5%  25.0    46.9%  50.0  sagging
+
+      Worst step: 1, Fill.
+      Worst point: sagging of 18,750 t·m at 50.0 m is 46.9% of the limit there, 40,000 t·m.
+      In each solved step, shear and bending return to zero at both ends within 0.01 t and 1 t·m.
+      Every step is within the limits.
+
+      """
+    expect run_command("ship plan") == CommandResult { stdout }
+  })
+}

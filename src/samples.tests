@@ -1,6 +1,6 @@
 // Inputs that several modules' tests share.
 import ./ship { Ship }
-import ./units { Metres, Position }
+import ./units { Metres, Position, TonneMetres, Tonnes }
 
 // A box 100 m long, 20 m wide and 10 m deep, whose answers can be worked out by hand.
 pub const barge_json: Str = embed "../examples/barge.json"
@@ -80,3 +80,49 @@ pub fn plan_json(manifests: [Str]) -> Text {
 // A made-up bulk carrier of 180 m, with a shaped hull and ballast tanks under its holds.
 pub const bulker_json: Str = embed "../examples/bulker.json"
 pub const bulker_plan_json: Str = embed "../examples/bulker-plan.json"
+
+// A model of the bulker, whose lengths are `per_mille` thousandths of the real ones. With its cargo
+// scaled too, it has the same shares of its limits.
+pub fn scaled_bulker(per_mille: Int) -> Ship {
+  var model = ship.parse_ship(bulker_json)
+  scale = F64(per_mille) / 1000
+  model.draughts = model.draughts.map(draught => scaled_length(draught, per_mille))
+  model.sections = model.sections.map(section => ship.Section {
+    x: scaled_length(section.x, per_mille),
+    areas: section.areas.map(area => area * scale * scale),
+  })
+  model.lightship = model.lightship.map(block => scaled_block(block, per_mille))
+  model.holds = model.holds.map(hold => ship.Hold {
+    ..hold,
+    from: scaled_length(hold.from, per_mille),
+    to: scaled_length(hold.to, per_mille),
+  })
+  model.limits = model.limits.map(row => ship.Limit {
+    x: scaled_length(row.x, per_mille),
+    shear: scaled_mass(row.shear, per_mille),
+    hogging: scaled_moment(row.hogging, per_mille),
+    sagging: scaled_moment(row.sagging, per_mille),
+  })
+  model
+}
+
+pub fn scaled_block(block: ship.Block, per_mille: Int) -> ship.Block {
+  ship.Block {
+    name: block.name,
+    from: scaled_length(block.from, per_mille),
+    to: scaled_length(block.to, per_mille),
+    tonnes: scaled_mass(block.tonnes, per_mille),
+  }
+}
+
+fn scaled_length(metres: Metres, per_mille: Int) -> Metres {
+  Metres.units(metres.units * per_mille / 1000)
+}
+
+fn scaled_moment(moment: TonneMetres, per_mille: Int) -> TonneMetres {
+  TonneMetres.units(Int(i128(moment.units) * per_mille.pow(4) / 1_000_000_000_000))
+}
+
+fn scaled_mass(tonnes: Tonnes, per_mille: Int) -> Tonnes {
+  Tonnes.units((tonnes.units * per_mille.pow(3) + 500_000_000) / 1_000_000_000)
+}
