@@ -91,18 +91,21 @@ pub fn scaled_bulker(per_mille: Int) -> Ship {
     x: scaled_length(section.x, per_mille),
     areas: section.areas.map(area => area * scale * scale),
   })
+
   model.lightship = model.lightship.map(block => scaled_block(block, per_mille))
   model.holds = model.holds.map(hold => ship.Hold {
     ..hold,
     from: scaled_length(hold.from, per_mille),
     to: scaled_length(hold.to, per_mille),
   })
+
   model.limits = model.limits.map(row => ship.Limit {
     x: scaled_length(row.x, per_mille),
     shear: scaled_mass(row.shear, per_mille),
     hogging: scaled_moment(row.hogging, per_mille),
     sagging: scaled_moment(row.sagging, per_mille),
   })
+
   model
 }
 

@@ -1,3 +1,4 @@
+import json
 import ./samples { barge, barge_json, bulker_json, bulker_plan_json, plan_json }
 import ./ship { Block, Hold, Section }
 import ./units { Metres, Position }
@@ -484,4 +485,29 @@ test "wherever limits taper almost to nothing, the worst share is within 2 point
   :solved(solution) = condition.outcome else panic("this load floats")
   share = F64(solution.worst().load) / F64(solution.worst().limit)
   expect (share - true_share(ship, condition.step.cargo, solution.afloat.waterline)).abs() <= 0.02
+}
+
+type PerMille = Int where 10 <= it <= 120
+type BulkerStep = Int where 0 <= it < 9
+
+// The bulker weighs 8,250 t empty, so its model passes 1 t between 49 and 50 thousandths.
+test "a model of any size is refused as too light, or has the real ship's shares to a point" (
+  scale: PerMille,
+  index: BulkerStep,
+) {
+  model = ship.parse_ship(json.encode(samples.scaled_bulker(scale))) catch _ {
+    expect scale < 50
+    return
+  }
+
+  real = ship.parse_ship(bulker_json)
+  loading = plan.parse_plan(bulker_plan_json, real.holds)
+  step = loading.steps[index]
+  scaled = Step { ..step, cargo: step.cargo.map(block => samples.scaled_block(block, scale)) }
+  :solved(full) = study_plan(real, Plan { ..loading, steps: [step] }).conditions[0].outcome
+    else panic("the bulker floats")
+  :solved(small) = study_plan(model, Plan { ..loading, steps: [scaled] }).conditions[0].outcome
+    else panic("so does its model")
+  expect (full.worst_shear.per_mille() - small.worst_shear.per_mille()).abs() <= 10
+  expect (full.worst_bending.per_mille() - small.worst_bending.per_mille()).abs() <= 10
 }
