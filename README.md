@@ -68,7 +68,7 @@ examples/barge.json and examples/barge-plan.json are short ones to start from.
 | `name` | The ship's name |
 | `draughts` | The depths above the keel that the table of sections is given for, rising from 0 |
 | `sections` | `{"x", "areas"}`, with the whole section's underwater area at each draught. The first and last are the hull's ends |
-| `lightship` | The empty weight, as `{"name", "from", "to", "tonnes"}`. Each lies evenly along its stretch, and they may overlap |
+| `lightship` | The empty weight, as `{"name", "from", "to", "tonnes"}`. Each lies evenly along its stretch, and they may overlap. Together they must weigh at least 1 t, since whole kilograms are too coarse for a lighter hull |
 | `holds` | `{"name", "from", "to"}`. List tanks for ballast and fuel here too. They may overlap |
 | `limits` | `{"x", "shear", "hogging", "sagging"}`, in t and t·m, all above 0, from one end of the hull to the other |
 

@@ -2,6 +2,9 @@
 import json { Json }
 import ./units { Mass, Metres, Position, TonneMetres, Tonnes, max_mass }
 
+// Weights are spread in whole kilograms, which are too coarse for a lighter hull.
+const min_lightship: Tonnes = 1
+
 pub type Name = Text where not it.is_blank(), "can't be blank"
 
 // A weight that lies evenly along a stretch of the hull.
@@ -94,8 +97,8 @@ fn Ship.check_sections(self) {
 
 fn Ship.check_lightship(self) {
   for block in @lightship { @check_inside(block.name, block.from, block.to) }
-  if not (0 < total_mass(@lightship) <= max_mass) {
-    fail Invalid { message: "the lightship must weigh above 0 and at most 10,000,000 t" }
+  if not (min_lightship <= total_mass(@lightship) <= max_mass) {
+    fail Invalid { message: "the lightship must weigh at least 1 t and at most 10,000,000 t" }
   }
 }
 

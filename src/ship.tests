@@ -34,7 +34,7 @@ test "refuses weights and holds that don't fit the hull" {
   expect refusal(`"to": 25`, `"to": 0`) == `"holds[0]": 'from' must be less than 'to'`
   expect refusal("Fore", "Aft") == "two holds are named 'Aft'"
   expect refusal(`"tonnes": 2000`, `"tonnes": 0`)
-    == "the lightship must weigh above 0 and at most 10,000,000 t"
+    == "the lightship must weigh at least 1 t and at most 10,000,000 t"
 }
 
 test "refuses limits that are zero or leave out part of the hull" {
@@ -61,7 +61,7 @@ test "each number may reach the end of its range, and no further" {
   with_mast = `"tonnes": 9999999}, {"name": "Mast", "from": 1, "to": 2, "tonnes": 1`
   expect refusal(`"tonnes": 2000`, with_mast) == "accepted"
   expect refusal(`"tonnes": 2000`, with_mast + ".001")
-    == "the lightship must weigh above 0 and at most 10,000,000 t"
+    == "the lightship must weigh at least 1 t and at most 10,000,000 t"
 }
 
 test "refuses a misspelled name, a weight that it would have to round, and a missing comma" {

@@ -9,13 +9,17 @@ from xml.etree import ElementTree
 SVG = "{http://www.w3.org/2000/svg}"
 
 
-def study(ship, plan, *options):
-    """Returns the report, after checking that the exit code and the chart agree with it."""
+def run_program(ship, plan, *options):
     for name, value in [("ship.json", ship), ("plan.json", plan)]:
         with open(name, "w") as file:
             json.dump(value, file)
     command = [os.environ["PROGRAM"], "ship.json", "plan.json", "--svg", "chart.svg", *options]
-    run = subprocess.run(command, capture_output=True, encoding="utf-8", timeout=120)
+    return subprocess.run(command, capture_output=True, encoding="utf-8", timeout=120)
+
+
+def study(ship, plan, *options):
+    """Returns the report, after checking that the exit code and the chart agree with it."""
+    run = run_program(ship, plan, *options)
     assert run.stderr == "", (run.stderr, ship, plan)
     fails = "OVER LIMIT" in run.stdout or "UNSOLVED" in run.stdout
     assert run.returncode == int(fails), (run.returncode, ship, plan)
@@ -37,9 +41,7 @@ def check_last_step(ship, plan, *options):
     """Checks a report from the last step, and its chart, against the whole report."""
     last = str(len(plan["steps"]))
     whole = study(ship, plan, *options)
-    command = [os.environ["PROGRAM"], "ship.json", "plan.json", "--svg", "chart.svg", *options]
-    command += ["--from", last]
-    run = subprocess.run(command, capture_output=True, encoding="utf-8", timeout=120)
+    run = run_program(ship, plan, *options, "--from", last)
     assert run.stderr == "", (run.stderr, ship, plan)
     assert run.returncode == int("The plan fails" in whole), (run.returncode, ship, plan)
     assert run.stdout.splitlines()[-1] == whole.splitlines()[-1], (ship, plan)
@@ -120,6 +122,10 @@ def odd_ship(rng):
     }
     steps = [{"name": "Load", "manifest": {"Hold": mass}} for mass in [0, rng.choice(masses)]]
     plan = {"name": "Odd", "water_density": rng.choice([1e-9, 1, 2]), "steps": steps}
+    if ship["lightship"][0]["tonnes"] < 1:
+        run = run_program(ship, plan)
+        assert run.returncode == 2 and "lightship must weigh at least 1 t" in run.stderr, ship
+        ship["lightship"][0]["tonnes"] = 1
     study(ship, plan)
 
     # If the other hold fills first, that stage can weigh twice what a manifest may.
