@@ -31,6 +31,12 @@ fn landmarks(ship: Ship) -> Cuts {
   for block in ship.lightship { marks.extend([block.from, block.to]) }
   for hold in ship.holds { marks.extend([hold.from, hold.to]) }
   marks.append(taper_marks(ship.limits))
+
+  // Every landmark is in the list by now, and putting it in order loses none.
+  prove ship.sections.all(section => marks.has(section.x))
+  prove ship.limits.all(row => marks.has(row.x))
+  prove ship.lightship.all(block => marks.has(block.from) and marks.has(block.to))
+  prove ship.holds.all(hold => marks.has(hold.from) and marks.has(hold.to))
   marks.sort()
   marks.dedup()
   marks
