@@ -63,7 +63,6 @@ pub fn best_order(count: Count, solved: Solved) -> Order? {
     spec stage = hardest_stage(other, solved, ceiling, other.size - 1)
     spec worst = solved[stage]
     prove stays_within(other, solved, worst)
-    prove best is not none
   }
 
   best

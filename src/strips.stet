@@ -79,6 +79,7 @@ fn subdivide(marks: Cuts, longest: Int) -> Cuts {
 
   var cuts: List<Position> = [marks[0]]
   for i in 1..marks.size {
+    // Each gap is filled from the mark where the last one ended.
     invariant cuts.size > 0 and cuts[cuts.size - 1] == marks[i - 1]
     invariant every j in 1..cuts.size { cuts[j].units - cuts[j - 1].units <= longest }
 
