@@ -160,6 +160,6 @@ Only tested:
 - The refusal of more than 10 changes.
 - Reading the files and `--from`, refusing bad ones, and that the chart never replaces an input.
 - All that's printed or drawn, including that the chart shows every step and the report's worst point,
-  and what `--from` leaves out or fades.
+  and what `--from` leaves out or fades. That its title and headings fit is tested with two fonts' widths.
 - That no input crashes it. A ship with 1,000 weights, 100 holds and 200 steps takes about 10 seconds.
   With `--stages`, each step of 10 changes adds about 25 seconds for that ship on four cores.

@@ -142,7 +142,7 @@ fn legend(y: F64) -> Html {
   for (swatch, label) in keys {
     drawing.add(svg.rect(swatch, Rect { left: x, top: y - 10, width: 18, height: 12 }))
     drawing.add(svg.text("", x + 24, y, label))
-    x += 44 + 7.2 * F64(label.size)
+    x += 44 + 7.2 * F64(label.size)  // Ordinary words average no more than this to a letter.
   }
 
   note = "The stern is at the left. Solved steps share their scales, and the worst is outlined."

@@ -417,6 +417,14 @@ test "whatever the names, the title's ending is whole, and each heading is clear
   }
 }
 
+test "so they are with accented letters, and with other scripts" {
+  drawing = chart_with_names(each("¡", "Œ", "Щ", "貨", "\u{fdfd}").repeat(each(3, 120)), 2)
+  for font in Font.all {
+    check_title(drawing, 2, font)
+    check_headings(drawing, font)
+  }
+}
+
 // It would draw "from step 12" as "21 pets morf".
 test "a name can't turn the title's ending round" {
   [title] = texts(chart_with_names("Barge\u{202e}", 2), "title") else panic("a chart has one title")
