@@ -73,8 +73,8 @@ examples/barge.json and examples/barge-plan.json are short ones to start from.
 | `limits` | `{"x", "shear", "hogging", "sagging"}`, in t and t·m, all above 0, from one end of the hull to the other |
 
 Areas and limits run in straight lines between their rows. For a limit that tapers to nothing at an
-end of the hull, write 0.001. The hull is then studied more closely there, but see the error that's
-left, under "What's proved and what's tested".
+end of the hull, write 0.001. The hull is then studied more closely there, but see "Known errors in the
+figures".
 
 | In the plan's file | |
 |-|-|
@@ -85,23 +85,36 @@ left, under "What's proved and what's tested".
 A step is **unsolved** if the ship is too heavy, if either end would sink past the table's last
 draught, or if shear and bending don't return to zero within 0.01 t and 0.01 t times the hull's length.
 
+## Known errors in the figures
+The program cuts the hull into strips and counts whole kilograms, and it leaves no margin for either.
+**So a plan that's just over a limit can pass, and one that's exactly on a limit can fail.** On ordinary
+hulls, the shares that were compared with a finer integration were within 0.3 of a percentage point.
+These errors are known:
+
+- **Shear can be low where the hull's shape changes sharply.** Where the sections stepped sharply within
+  one strip, it was up to 0.6% low. On a barge whose sections step from 20 to 200 m², a shear of 828 t
+  came out as 825.8 t, and passed a limit of 826 t.
+- **A bending that's exactly on its limit can show as 100.1%.** By hand, 6,401 t in the example barge's
+  middle hold just meets a sagging limit of 40,006.25 t·m, but the program fails it.
+- **Rounding can split a tie.** Of two loads or orders that are mirror images, either may be chosen.
+- **Expect a share to be up to 2 points out near the tip of a tapered shear limit.** Where that limit is
+  under a hundredth of the ship's largest, there's an extra cut each time that it has risen by a quarter,
+  starting from 0.125 t. The 2 points are tested on barges of 1,000 to 4,000 t, whose ends come to a
+  point over 1 to 10 m. For one whose true share is 104.3%, the report says 105.3%. Other hulls can be
+  further out, in two ways:
+  - Whole kilograms can move a share by 2 points where the limit is 0.125 t, and by 0.8 more for each
+    further weight or hold that reaches the tip. With five weights, a share was up to 3.7 points high.
+  - A peak is missed if it's inside a strip, such as where the limit is under 0.125 t. A share was up to
+    11 points low on a barge of only 100 t, and 12 on one whose ends came to a point within 0.25 m.
+- **A very light hull's shares are coarse.** Models of the example bulk carrier that weigh as little as
+  1 t are tested to be within 1 point of the real ship.
+- **Draughts are uncertain where a hull's areas stop growing with depth,** since the load then hardly
+  fixes them. Some were more than 3 cm out.
+
 ## What's proved and what's tested
 The proofs are about a model, in which the hull is cut into strips, and weight and buoyancy are even
 within each. Places are whole millimetres, and weights whole kilograms. The proofs start from the files'
 values, once read, and stop at the results, before those are printed or drawn.
-
-**The model's loads can be under the true ones, so a plan that's just over a limit can pass.** Where a
-hull's sections stepped sharply within one strip, shear was 0.6% low. Rounding can also split a tie,
-such as that between two loads that are mirror images.
-
-Where a shear limit tapers to under a hundredth of the ship's largest, there's also a cut each time that
-it has risen by a quarter, starting from 0.125 t. **Near such a tip, expect a share to be within 2 points
-of the true one.** That's tested on barges of 1,000 to 4,000 t, whose ends come to a point over 1 to 10 m.
-For one whose true share is 104.3%, the report says 105.3%. Two errors are left:
-- Whole kilograms can move a share by 2 points where the limit is 0.125 t, and by 0.8 more for each
-  further weight or hold that reaches the tip. With five weights, a share was up to 3.7 points high.
-- A peak is still missed if it's inside a strip, such as where the limit is under 0.125 t. A share was up
-  to 11 points low on a barge of only 100 t, and 12 on one whose ends came to a point within 0.25 m.
 
 Proved, for every run that finishes:
 - There's a cut at every section, every row of limits, and both ends of every weight and hold. No strip
