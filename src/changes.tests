@@ -1,4 +1,5 @@
-import ./samples { barge, barge_with_bays, bays_plan_json, plan_json }
+import ./plans { bays_plan_json, plan_json }
+import ./samples { barge, barge_with_bays }
 
 fn steps_of(manifests: [Str]) -> List<Step> {
   plan.parse_plan(plan_json(manifests), barge().holds).steps

@@ -1,11 +1,19 @@
 import ./fonts { Font }
-import ./samples { barge, barge_from, barge_json, barge_plan_json, other_sterns, plan_json }
+import ./plans { plan_json, read_and_study }
+import ./samples {
+  barge, barge_from, barge_json, barge_plan_json, bulker, bulker_plan_json, other_sterns,
+}
 import ./stages
 import ./svg { Point }
 
-fn chart_of(plan_json: Str, vessel: Ship = barge()) -> Text {
-  loading = plan.parse_plan(plan_json, vessel.holds)
-  chart(vessel, loading, study.study_plan(vessel, loading))
+fn chart_of(
+  source: Str,
+  vessel: Ship = barge(),
+  with_stages: Bool = false,
+  first_step: Int = 1,
+) -> Text {
+  (loading, results) = read_and_study(vessel, source, with_stages)
+  chart(vessel, loading, Study { ..results, first_step })
 }
 
 // Returns each card's source, starting with its style.
@@ -142,10 +150,8 @@ test "the cards are all on the page, in order, and none covers another" {
 
 // Points are rounded to a tenth of a pixel, and a curve climbs by up to a few pixels in one.
 test "each marker is on its curve, at the reported place and share of the limit that's drawn" {
-  bulker = ship.parse_ship(samples.bulker_json)
-  loading = plan.parse_plan(samples.bulker_plan_json, bulker.holds)
-  results = study.study_plan(bulker, loading)
-  for index, card in cards(chart(bulker, loading, results)) {
+  (loading, results) = read_and_study(bulker(), bulker_plan_json)
+  for index, card in cards(chart(bulker(), loading, results)) {
     :solved(solution) = results.conditions[index].outcome else panic("the example is solved")
     for panel, (class, worst) in [
       ("shear", solution.worst_shear),
@@ -185,17 +191,13 @@ test "a card's weights and buoyancy are its own step's, on one scale" {
   }
 }
 
-fn staged_chart(plan_json: Str, vessel: Ship = barge()) -> Text {
-  loading = plan.parse_plan(plan_json, vessel.holds)
-  chart(vessel, loading, stages.study_stages(vessel, loading))
-}
-
 // main.tests has the printed report of this plan, in salt water.
 fn shift_forward() -> Text {
-  staged_chart(plan_json([
+  steps = plan_json([
     `"Aft": 4000, "Middle": 3000, "Fore": 500`,
     `"Aft": 2000, "Middle": 7000, "Fore": 4000`,
-  ]))
+  ])
+  chart_of(steps, with_stages: true)
 }
 
 test "each part-way row has its bars and its card, in the table's order" {
@@ -235,7 +237,8 @@ test "a part-way card marks only its done holds, and the step's card marks all i
 
 // The middle alone goes far past the limits, which would otherwise set the scale.
 test "the shared scales take in a stage's curves" {
-  drawing = staged_chart(plan_json(["", `"Aft": 3000, "Middle": 10000, "Fore": 3000`]))
+  steps = plan_json(["", `"Aft": 3000, "Middle": 10000, "Fore": 3000`])
+  drawing = chart_of(steps, with_stages: true)
   all_cards = cards(drawing)
   expect all_cards.size == 4 and all_cards[1].contains("OVER LIMIT")
   area = area_of(tags(all_cards[1], "rect class='forbidden'")[1])
@@ -245,7 +248,7 @@ test "the shared scales take in a stage's curves" {
 }
 
 test "the chart names the worst stage in full, and gives each step's best order" {
-  drawing = staged_chart(samples.bulker_plan_json, ship.parse_ship(samples.bulker_json))
+  drawing = chart_of(bulker_plan_json, bulker(), with_stages: true)
   expect texts(drawing, "lead") == [
     "Worst step: 3, First pour in 1, part-way with Hold 1 done.",
     "Worst point: hogging of 86,031 t·m at 128.3 m is 84.4% of the limit there, 101,960 t·m.",
@@ -264,19 +267,14 @@ test "a long best order is wrapped, and none of it is lost" {
   for edit hold in wordy.holds { hold.name = "{hold.name}{" double bottom".repeat(10)}" }
   names = wordy.holds.map(hold => hold.name)
   manifest = "\"{names[0]}\": 1500, \"{names[1]}\": 7000, \"{names[2]}\": 2000"
-  notes = texts(staged_chart(plan_json(["", manifest]), wordy), "note")
+  notes = texts(chart_of(plan_json(["", manifest]), wordy, with_stages: true), "note")
   expect notes.all(note => svg.text_width(note, 12) <= content_width)
   expect notes.join(" ").ends_with(": {names[0]}, {names[2]}, {names[1]}.")
 }
 
-fn chart_from(first_step: Int, plan_json: Str, vessel: Ship = barge()) -> Text {
-  loading = plan.parse_plan(plan_json, vessel.holds)
-  chart(vessel, loading, Study { ..stages.study_stages(vessel, loading), first_step })
-}
-
 // main.tests has the printed report from step 5.
 fn bulker_from(first_step: Int) -> Text {
-  chart_from(first_step, samples.bulker_plan_json, ship.parse_ship(samples.bulker_json))
+  chart_of(bulker_plan_json, bulker(), with_stages: true, first_step: first_step)
 }
 
 test "from a later step, the chart has the report's title, worst point and sentences" {
@@ -306,14 +304,16 @@ test "the reported rows keep their cards, with their changed holds, and the othe
 }
 
 test "the outlined card is the worst that's left, even if it isn't the first" {
-  drawing = chart_from(2, plan_json([`"Middle": 7000`, `"Middle": 3000`, `"Middle": 6000`]))
+  steps = plan_json([`"Middle": 7000`, `"Middle": 3000`, `"Middle": 6000`])
+  drawing = chart_of(steps, with_stages: true, first_step: 2)
   expect cards(drawing).flat_map(card => texts(card, "heading")) == ["2. Load", "3. Load"]
   expect cards(drawing).map(card => card.starts_with(" worst")) == [false, true]
   expect texts(drawing, "lead strong alarm") == ["The plan fails: 1 step is over a limit."]
 }
 
 test "a long title is cut short before its ending" {
-  [title] = texts(chart_from(2, barge_plan_json.replace("first", "x".repeat(200))), "title")
+  steps = barge_plan_json.replace("first", "x".repeat(200))
+  [title] = texts(chart_of(steps, with_stages: true, first_step: 2), "title")
     else panic("a chart has one title")
   expect title.ends_with("x…, from step 2") and svg.text_width(title, 26) <= content_width
 }
@@ -352,7 +352,8 @@ fn check_headings(drawing: Str, font: Font) {
 test "a title in capitals keeps its step number on the page" {
   name = "HAMPTON ROADS TO HAMBURG COKING COAL LOADING SEQUENCE ON SUMMER DRAUGHT"
   vessel = Ship { ..barge(), name: "MV OCEAN COMMANDER" }
-  drawing = chart_from(12, plan_json(List.filled(18, "")).replace("Trial", name), vessel)
+  steps = plan_json(List.filled(18, "")).replace("Trial", name)
+  drawing = chart_of(steps, vessel, with_stages: true, first_step: 12)
   check_title(drawing, 12, :liberation)
 }
 
@@ -447,9 +448,8 @@ test "a long name of any one letter stays on the page, and clear of the bars" {
 }
 
 test "the examples' titles and headings aren't cut short, nor their steps' labels" {
-  (ship_json, steps) =
-    each((barge_json, barge_plan_json), (samples.bulker_json, samples.bulker_plan_json))
-  drawing = chart_from(2, steps, ship.parse_ship(ship_json))
+  (vessel, steps) = each((barge(), barge_plan_json), (bulker(), bulker_plan_json))
+  drawing = chart_of(steps, vessel, with_stages: true, first_step: 2)
   for line in drawing.lines() {
     expect not line.contains("…") or (line.contains("part-way") and not line.contains("heading"))
   }

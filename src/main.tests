@@ -1,7 +1,8 @@
 // These tests run the real main on a simulated machine.
 import json
 import server/scenarios { CommandResult, read_file, run_command, start_command, write_file }
-import ./samples { barge_from, barge_json, barge_plan_json, plan_json }
+import ./plans { bays_plan_json, filled_bays, named_plan_json, plan_json }
+import ./samples { barge_from, barge_json, barge_plan_json }
 
 fn with_tool(scene: fn()) {
   files = [("ship", barge_json.bytes), ("plan", barge_plan_json.bytes)]
@@ -189,20 +190,13 @@ test "damaged input is studied or refused, and never panics" (position: u16, new
   _ = chart.chart(vessel, loading, results)
 }
 
-// Each step has a name and a manifest. The water is salt.
-fn write_plan(name: Str, steps: [(Str, Str)]) {
-  written =
-    steps.map(((step, manifest)) => `{"name": "` + step + `", "manifest": {` + manifest + "}}")
-  write_file("plan", `{"name": "` + name + `", "steps": [` + written.join(", ") + "]}")
-}
-
 test "--stages fails a step that's over a limit part-way, though its best order is within"
     with scenarios {
   with_tool(() => {
-    write_plan("One pour", [
+    write_file("plan", named_plan_json("One pour", :salt, [
       ("Empty", ""),
       ("Load all", `"Aft": 1500, "Middle": 7000, "Fore": 2000`),
-    ])
+    ]))
     stdout = """
       Box barge: One pour
 
@@ -225,10 +219,10 @@ test "--stages fails a step that's over a limit part-way, though its best order 
 
 test "without --stages, only that step's end is judged" with scenarios {
   with_tool(() => {
-    write_plan("One pour", [
+    write_file("plan", named_plan_json("One pour", :salt, [
       ("Empty", ""),
       ("Load all", `"Aft": 1500, "Middle": 7000, "Fore": 2000`),
-    ])
+    ]))
     stdout = """
       Box barge: One pour
 
@@ -291,10 +285,10 @@ test "the bulker's worst point is part-way through a step" with scenarios {
 
 test "a step shows its worst solved stage, and then its first unsolved one" with scenarios {
   with_tool(() => {
-    write_plan("Shift forward", [
+    write_file("plan", named_plan_json("Shift forward", :salt, [
       ("Loaded aft", `"Aft": 4000, "Middle": 3000, "Fore": 500`),
       ("Shift", `"Fore": 4000, "Middle": 7000, "Aft": 2000`),
-    ])
+    ]))
     stdout = """
       Box barge: Shift forward
 
@@ -320,11 +314,11 @@ test "a step shows its worst solved stage, and then its first unsolved one" with
 test "a step may have no order that stays solved, and count as both over and unsolved"
     with scenarios {
   with_tool(() => {
-    write_plan("Ends out", [
+    write_file("plan", named_plan_json("Ends out", :salt, [
       ("Loaded", `"Aft": 4000, "Middle": 8000, "Fore": 4000`),
       ("Empty the ends", `"Middle": 8000`),
       ("Overfill", `"Middle": 19000`),
-    ])
+    ]))
     stdout = """
       Box barge: Ends out
 
@@ -352,12 +346,12 @@ test "ties between stages and between orders go by the ship's order of holds" wi
     var winged = samples.barge()
     for name in ["Starboard", "Port"] { winged.holds.push(ship.Hold { name, from: 40, to: 60 }) }
     write_file("ship", json.encode(winged))
-    write_plan("Wing tanks", [
+    write_file("plan", named_plan_json("Wing tanks", :salt, [
       ("Port full", `"Port": 1000, "Aft": 0`),
       ("Change over", `"Starboard": 1000`),
       ("Both full", `"Port": 1000, "Starboard": 1000, "Fore": 0`),
       ("Pump out", `"Port": 0`),
-    ])
+    ]))
     stdout = """
       Box barge: Wing tanks
 
@@ -386,7 +380,7 @@ test "ties between stages and between orders go by the ship's order of holds" wi
 test "only --stages refuses a step with eleven changes, and then saves no chart" with scenarios {
   with_tool(() => {
     write_file("ship", json.encode(samples.barge_with_bays()))
-    write_file("plan", samples.bays_plan_json([0, 11]))
+    write_file("plan", bays_plan_json([0, 11]))
     expect run_command("ship plan").exit_code == 0
     expect run_command("ship plan --stages --svg out.svg") == CommandResult {
       exit_code: 2,
@@ -400,9 +394,13 @@ test "only --stages refuses a step with eleven changes, and then saves no chart"
 test "step 1 has no stages, and nor has a step with one change or none" with scenarios {
   with_tool(() => {
     write_file("ship", json.encode(samples.barge_with_bays()))
-    even = samples.filled_bays(11)
+    even = filled_bays(11)
     topped = even.replace(`"Bay 3": 100`, `"Bay 3": 400`)
-    write_plan("Arrive loaded", [("Arrive", even), ("Top up", topped), ("Wait", topped)])
+    write_file("plan", named_plan_json("Arrive loaded", :salt, [
+      ("Arrive", even),
+      ("Top up", topped),
+      ("Wait", topped),
+    ]))
     stdout = """
       Box barge: Arrive loaded
 
@@ -542,12 +540,12 @@ test "--from may name the last step" with scenarios {
 
 test "an earlier step doesn't win a tie for the worst" with scenarios {
   with_tool(() => {
-    write_plan("There and back", [
+    write_file("plan", named_plan_json("There and back", :salt, [
       ("Empty", ""),
       ("Fill the middle", `"Middle": 6000`),
       ("Land half", `"Middle": 3000`),
       ("Fill again", `"Middle": 6000`),
-    ])
+    ]))
     stdout = """
       Box barge: There and back, from step 3
 
@@ -568,12 +566,12 @@ test "an earlier step doesn't win a tie for the worst" with scenarios {
 test "a reported step that's at fault fails the plan, and the columns fit the rows shown"
     with scenarios {
   with_tool(() => {
-    write_plan("Too much", [
+    write_file("plan", named_plan_json("Too much", :salt, [
       ("Alongside and empty", ""),
       ("Half", `"Middle": 3000`),
       ("More", `"Middle": 7000`),
       ("Sunk", `"Middle": 19000`),
-    ])
+    ]))
     stdout = """
       Box barge: Too much, from step 2
 
@@ -595,12 +593,12 @@ test "a reported step that's at fault fails the plan, and the columns fit the ro
 
 test "steps before --from aren't described, but still fail the plan" with scenarios {
   with_tool(() => {
-    write_file("plan", plan_json([`"Middle": 7000`, `"Middle": 19000`, `"Middle": 6000`]))
+    write_file("plan", plan_json([`"Middle": 7000`, `"Middle": 19000`, `"Middle": 6000`], :salt))
     stdout = """
       Box barge: Trial, from step 3
 
       Step        Aboard t  Aft m  Fore m  Shear  at m  Bending  at m
-         3  Load     6,000   4.00    4.00  75.0%  25.0    93.8%  50.0  sagging
+         3  Load     6,000   3.90    3.90  75.0%  25.0    93.8%  50.0  sagging
 
       Worst step: 3, Load.
       Worst point: sagging of 37,500 t·m at 50.0 m is 93.8% of the limit there, 40,000 t·m.
@@ -628,7 +626,10 @@ test "so does a stage before --from" with scenarios {
 
 test "a plan that fails only before --from says which step it is" with scenarios {
   with_tool(() => {
-    write_plan("Lighten", [("Too much", `"Middle": 7000`), ("Land some", `"Middle": 3000`)])
+    write_file("plan", named_plan_json("Lighten", :salt, [
+      ("Too much", `"Middle": 7000`),
+      ("Land some", `"Middle": 3000`),
+    ]))
     stdout = """
       Box barge: Lighten, from step 2
 
@@ -648,14 +649,14 @@ test "a plan that fails only before --from says which step it is" with scenarios
 
 test "earlier steps are listed by their fault, and a flagged row's step isn't" with scenarios {
   with_tool(() => {
-    write_plan("Ups and downs", [
+    write_file("plan", named_plan_json("Ups and downs", :salt, [
       ("Too much", `"Middle": 7000`),
       ("Sunk", `"Middle": 19000`),
       ("Half", `"Middle": 3000`),
       ("Too much again", `"Middle": 7200`),
       ("Still too much", `"Middle": 7000`),
       ("Land some", `"Middle": 6000`),
-    ])
+    ]))
     stdout = """
       Box barge: Ups and downs, from step 5
 
@@ -677,11 +678,11 @@ test "earlier steps are listed by their fault, and a flagged row's step isn't" w
 
 test "with --stages, an earlier step's stages can put it on both lines" with scenarios {
   with_tool(() => {
-    write_plan("All at once", [
+    write_file("plan", named_plan_json("All at once", :salt, [
       ("Empty", ""),
       ("Fill all three", `"Aft": 5000, "Middle": 7000, "Fore": 5000`),
       ("Top up the middle", `"Aft": 5000, "Middle": 8000, "Fore": 5000`),
-    ])
+    ]))
     start = """
       Box barge: All at once, from step 3
 
@@ -734,7 +735,7 @@ test "a --from that isn't one of the steps is bad input, and saves no chart" wit
 test "what's refused in the plan is refused before --from too" with scenarios {
   with_tool(() => {
     write_file("ship", json.encode(samples.barge_with_bays()))
-    for bad_plan in [plan_json([`"Deck": 1`, "", ""]), samples.bays_plan_json([0, 11, 11])] {
+    for bad_plan in [plan_json([`"Deck": 1`, "", ""]), bays_plan_json([0, 11, 11])] {
       write_file("plan", bad_plan)
       result = run_command("ship plan --stages --from 3")
       expect result.exit_code == 2 and result == run_command("ship plan --stages")
@@ -772,7 +773,7 @@ test "a bad line of a manifest is refused by its step's number and its hold" wit
       (`"Middle": null`, "is null"),
       (`"Middle": 1, "Aft": 1, "Middle": 2`, "appears twice"),
     ] {
-      write_plan("A slip", [("Empty", ""), ("Fill", manifest)])
+      write_file("plan", named_plan_json("A slip", :salt, [("Empty", ""), ("Fill", manifest)]))
       stderr = "hull-loads: in the plan's file, step 2, hold 'Middle': {fault}\n"
       expect run_command("ship plan") == CommandResult { exit_code: 2, stderr }
     }
@@ -782,12 +783,12 @@ test "a bad line of a manifest is refused by its step's number and its hold" wit
 test "a lightship that weighs under 1 t in all is refused, and one of 1 t is taken" with scenarios {
   with_tool(() => {
     stderr = "hull-loads: in the ship's file, the lightship must weigh at least 1 t and at most 10,000,000 t\n"
-    write_plan("One pour", [("Fill", "")])
+    write_file("plan", named_plan_json("One pour", :salt, [("Fill", "")]))
     write_file("ship", json.encode(samples.scaled_bulker(10)))
     expect run_command("ship plan") == CommandResult { exit_code: 2, stderr }
 
     with_deck = `"tonnes": 0.6}, {"name": "Deck", "from": 0, "to": 100, "tonnes": `
-    write_plan("One pour", [("Fill", `"Middle": 3000`)])
+    write_file("plan", named_plan_json("One pour", :salt, [("Fill", `"Middle": 3000`)]))
     write_file("ship", barge_json.replace(`"tonnes": 2000`, with_deck + "0.399"))
     expect run_command("ship plan") == CommandResult { exit_code: 2, stderr }
 

@@ -1,10 +1,9 @@
-import ./plan
-import ./samples { barge, plan_json }
+import ./plans { study_of }
+import ./samples { barge }
 
 // At this width, the longest bar that fits is 1,000 px.
 fn overview_of(manifests: [Str], first_step: Int = 1) -> Text {
-  loading = plan.parse_plan(plan_json(manifests), barge().holds)
-  overview(Study { ..study.study_plan(barge(), loading), first_step }, 1410).into_text()
+  overview(Study { ..study_of(barge(), manifests), first_step }, 1410).into_text()
 }
 
 test "a bar's length is its share of the limit, and the worst step's row is shaded" {

@@ -1,7 +1,7 @@
-import ./samples { barge, barge_plan_json, bulker_json }
+import ./samples { barge, barge_plan_json, bulker }
 
 test "tanks that overlap the holds are drawn under them" {
-  expect stack(ship.parse_ship(bulker_json).holds) == [0, 0, 0, 0, 0, 0, 1, 1, 0]
+  expect stack(bulker().holds) == [0, 0, 0, 0, 0, 0, 1, 1, 0]
   expect stack(List.filled(3, barge().holds[0])) == [0, 1, 2]
 }
 

@@ -1,5 +1,5 @@
-import ./samples { barge, plan_json }
-import ./stages
+import ./plans { plan_json, read_and_study }
+import ./samples { barge }
 
 // Between them, these have ends and stages that are within, over a limit, unsolved, or both.
 table Load | manifest: Str {
@@ -29,13 +29,8 @@ test "every step that the verdict counts is flagged or listed as earlier, and no
   loads: Loads,
   with_stages: Bool,
 ) {
-  loading = plan.parse_plan(plan_json(loads.map(load => load.manifest)), barge().holds)
-  judged = if with_stages {
-    stages.study_stages(barge(), loading)
-  } else {
-    study.study_plan(barge(), loading)
-  }
-
+  source = plan_json(loads.map(load => load.manifest))
+  (loading, judged) = read_and_study(barge(), source, with_stages)
   whole = report(barge(), loading, judged)
 
   for first_step in 1..=loads.size {

@@ -1,9 +1,10 @@
-// Inputs that several modules' tests share.
+// The ships and the example files that several modules' tests share.
 import ./ship { Ship }
 import ./units { Metres, Position, TonneMetres, Tonnes }
 
 // A box 100 m long, 20 m wide and 10 m deep, whose answers can be worked out by hand.
 pub const barge_json: Str = embed "../examples/barge.json"
+pub const barge_plan_json: Str = embed "../examples/barge-plan.json"
 
 pub fn barge() -> Ship { ship.parse_ship(barge_json) }
 
@@ -58,33 +59,16 @@ pub fn barge_with_bays() -> Ship {
   }
 }
 
-// A manifest with 100 t in each of that barge's first bays.
-pub fn filled_bays(count: Int) -> Text {
-  List.filled_by(count, i => "\"Bay {i + 1}\": 100").join(", ")
-}
-
-// A plan with such a manifest for each count.
-pub fn bays_plan_json(counts: [Int]) -> Text {
-  manifests = counts.map(count => filled_bays(count))
-  plan_json(manifests.map(manifest => manifest[..]))
-}
-
-pub const barge_plan_json: Str = embed "../examples/barge-plan.json"
-
-// A plan in fresh water, with a step for each manifest, such as `"Aft": 500, "Fore": 100`.
-pub fn plan_json(manifests: [Str]) -> Text {
-  steps = manifests.map(manifest => `{"name": "Load", "manifest": {` + manifest + "}}")
-  `{"name": "Trial", "water_density": 1, "steps": [` + steps.join(", ") + "]}"
-}
-
 // A made-up bulk carrier of 180 m, with a shaped hull and ballast tanks under its holds.
 pub const bulker_json: Str = embed "../examples/bulker.json"
 pub const bulker_plan_json: Str = embed "../examples/bulker-plan.json"
 
+pub fn bulker() -> Ship { ship.parse_ship(bulker_json) }
+
 // A model of the bulker, whose lengths are `per_mille` thousandths of the real ones. With its cargo
 // scaled too, it has the same shares of its limits.
 pub fn scaled_bulker(per_mille: Int) -> Ship {
-  var model = ship.parse_ship(bulker_json)
+  var model = bulker()
   scale = F64(per_mille) / 1000
   model.draughts = model.draughts.map(draught => scaled_length(draught, per_mille))
   model.sections = model.sections.map(section => ship.Section {

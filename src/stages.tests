@@ -1,13 +1,8 @@
-import ./samples { barge, plan_json }
+import ./plans { study_of }
+import ./samples { barge }
 import ./ship { Hold }
 import ./strain { Strain }
 import ./study { Outcome, Progress }
-
-fn plan_of(ship: Ship, manifests: [Str]) -> Plan {
-  plan.parse_plan(plan_json(manifests), ship.holds)
-}
-
-fn stages_of(manifests: [Str]) -> Study { study_stages(barge(), plan_of(barge(), manifests)) }
 
 fn labels(results: Study) -> List<Text> {
   results.conditions.map(row => match row.progress {
@@ -17,17 +12,18 @@ fn labels(results: Study) -> List<Text> {
 }
 
 test "a plan whose steps change one hold at most is studied as it is without stages" {
-  loading = plan_of(barge(), [`"Aft": 5, "Fore": 5`, `"Aft": 5`, `"Aft": 5, "Middle": 0`])
-  expect study_stages(barge(), loading) == study.study_plan(barge(), loading)
+  manifests = [`"Aft": 5, "Fore": 5`, `"Aft": 5`, `"Aft": 5, "Middle": 0`]
+  expect study_of(barge(), manifests, with_stages: true) == study_of(barge(), manifests)
 }
 
 // The middle alone reaches its limit at 6,400 t.
 test "a stage that's just over a limit makes the plan unsafe, though its ends are within" {
-  expect stages_of(["", `"Aft": 2000, "Middle": 6400, "Fore": 2000`]).is_safe()
+  at_limit = ["", `"Aft": 2000, "Middle": 6400, "Fore": 2000`]
+  expect study_of(barge(), at_limit, with_stages: true).is_safe()
 
-  loading = plan_of(barge(), ["", `"Aft": 2000, "Middle": 6400.1, "Fore": 2000`])
-  expect study.study_plan(barge(), loading).is_safe()
-  expect not study_stages(barge(), loading).is_safe()
+  over = ["", `"Aft": 2000, "Middle": 6400.1, "Fore": 2000`]
+  expect study_of(barge(), over).is_safe()
+  expect not study_of(barge(), over, with_stages: true).is_safe()
 }
 
 test "of equal shares, a stage is worse than its step's end, but not than the step before" {
@@ -35,22 +31,26 @@ test "of equal shares, a stage is worse than its step's end, but not than the st
   twin.holds = ["Port", "Starboard"].map(name => Hold { name, from: 40, to: 60 })
   twin.holds.push(Hold { name: "Deck", from: 0, to: 100 })
 
-  results = study_stages(twin, plan_of(twin, ["", `"Port": 1000, "Deck": 2000`]))
+  results = study_of(twin, ["", `"Port": 1000, "Deck": 2000`], with_stages: true)
   expect labels(results) == ["1", "2 Port", "2"] and results.closest()?.index == 1
 
-  again = study_stages(twin, plan_of(twin, [`"Port": 1000`, `"Deck": 2000`]))
+  again = study_of(twin, [`"Port": 1000`, `"Deck": 2000`], with_stages: true)
   expect labels(again) == ["1", "2 Deck", "2"] and again.closest()?.index == 0
 }
 
 test "a step whose end is unsolved still has a best order" {
-  results = stages_of([`"Middle": 15000`, `"Aft": 1, "Middle": 17999.5, "Fore": 0`])
+  results = study_of(
+    barge(),
+    [`"Middle": 15000`, `"Aft": 1, "Middle": 17999.5, "Fore": 0`],
+    with_stages: true,
+  )
   expect results.conditions[2].outcome is :unsolved(_)
   expect results.conditions[2].progress is :finished(some(:found(holds, _)))
     and holds == ["Aft", "Middle"]
 }
 
 test "a stage that holds more than a manifest may is still judged" {
-  results = stages_of([`"Aft": 10000000`, `"Fore": 10000000`])
+  results = study_of(barge(), [`"Aft": 10000000`, `"Fore": 10000000`], with_stages: true)
   expect labels(results) == ["1", "2 Aft", "2 Fore", "2"]
   expect results.conditions[2].outcome is :unsolved(:cannot_float(:too_heavy(_)))
 }
@@ -142,7 +142,7 @@ test "the rows, the verdict and the best order are those of every stage typed ou
 
   order: List<Text> = [""] + stages + ["0123"]
   manifests = order.map(done => manifest(before, after, done))
-  typed = study.study_plan(tanked, plan_of(tanked, manifests.map(text => text[..])))
+  typed = study_of(tanked, manifests.map(text => text[..]))
   outcomes = Map.of_pairs(List.filled_by(order.size, i => (order[i], typed.conditions[i].outcome)))
 
   var worst: (Text, Strain)? = none
@@ -156,7 +156,7 @@ test "the rows, the verdict and the best order are those of every stage typed ou
   unsolved = stages.first_where(done => outcomes[done] is :unsolved(_))
   part_way = [worst?.0, unsolved].filter_map(done => done)
 
-  results = study_stages(tanked, plan_of(tanked, [manifests[0], manifests[order.size - 1]]))
+  results = study_of(tanked, [manifests[0], manifests[order.size - 1]], with_stages: true)
   rows = results.conditions
   expect results.is_safe() == typed.is_safe()
   expect labels(results) == ["1"] + part_way.map(done => "2 {names(done).join("+")}") + ["2"]

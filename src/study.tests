@@ -1,11 +1,8 @@
 import json
-import ./samples { barge, barge_json, bulker_json, bulker_plan_json, plan_json }
+import ./plans { read_and_study, solution_of, study_of }
+import ./samples { barge, barge_json, bulker, bulker_json, bulker_plan_json }
 import ./ship { Block, Hold, Section }
 import ./units { Metres, Position }
-
-fn study_of(ship: Ship, manifests: [Str]) -> Study {
-  study_plan(ship, plan.parse_plan(plan_json(manifests), ship.holds))
-}
 
 fn Study.verdicts(self) -> List<Verdict> { @conditions.map(condition => condition.verdict()) }
 
@@ -94,7 +91,7 @@ test "a weak spot that falls between the even cuts is found" {
 test "shear peaks at the end of one of the empty ship's weights, between the even cuts" {
   var heavy = barge()
   heavy.lightship.push(Block { name: "Engine", from: 49.9, to: 50.1, tonnes: 3000 })
-  :solved(solution) = study_of(heavy, [""]).conditions[0].outcome else panic("the barge floats")
+  solution = solution_of(study_of(heavy, [""]))
   expect solution.worst_shear == Strain { kind: :shear, x: 49.9, load: 1_497_000, limit: 2_000_000 }
 }
 
@@ -111,7 +108,7 @@ test "a plan isn't safe if bending is over its limit only between two cuts" {
 // A ship's bending limits often taper to nothing at its ends, and the file can't give 0.
 test "what's left over at the bow isn't taken for a load" {
   ship = ship.parse_ship(bulker_json.replace(": 10000", ": 0.001"))
-  study = study_plan(ship, plan.parse_plan(bulker_plan_json, ship.holds))
+  (_, study) = read_and_study(ship, bulker_plan_json)
   closest = study.closest() else panic("the bulker floats")
   expect study.is_safe() and closest.index == 3 and closest.strain.per_mille() == 816
 }
@@ -176,9 +173,8 @@ test "a ship that's turned end for end has the same shares of its limits" (
   ship.limits = [ample, Limit { ..ample, x: end - taper }, least, Limit { ..least, x: 100 }]
 
   manifest = "\"Aft\": {aft}, \"Middle\": {middle}, \"Fore\": {fore}"
-  :solved(ahead) = study_of(ship, [manifest]).conditions[0].outcome else panic("it floats")
-  :solved(astern) =
-    study_of(turned_round(ship), [manifest]).conditions[0].outcome else panic("it floats")
+  ahead = solution_of(study_of(ship, [manifest]))
+  astern = solution_of(study_of(turned_round(ship), [manifest]))
 
   // Shares are rounded up to a tenth of a percent, so two that are very close may differ by that.
   expect (ahead.worst_shear.per_mille() - astern.worst_shear.per_mille()).abs() <= 1
@@ -298,8 +294,8 @@ fn area_at(ship: Ship, x: F64, draught: F64) -> F64 {
 // This walks the hull 5 cm at a time, at the reported waterline. That's rounded to a millimetre, or
 // 5 t of this ship, which sets how closely the two can agree.
 test "a shaped hull matches a plain integration of its table" {
-  ship = ship.parse_ship(bulker_json)
-  study = study_plan(ship, plan.parse_plan(bulker_plan_json, ship.holds))
+  ship = bulker()
+  (_, study) = read_and_study(ship, bulker_plan_json)
   for condition in study.conditions {
     :solved(solution) = condition.outcome else panic("every step of the example is solved")
     waterline = solution.afloat.waterline
@@ -389,7 +385,7 @@ test "any shaped hull floats where it should, with the curves of a plain integra
   in_fore = total - 10 - in_aft
 
   study = study_of(ship, ["\"Aft\": {in_aft.to_fixed(3)}, \"Fore\": {in_fore.to_fixed(3)}"])
-  :solved(solution) = study.conditions[0].outcome else panic("this load floats")
+  solution = solution_of(study)
   expect (F64(solution.afloat.waterline.aft) - aft).abs() < 0.002
   expect (F64(solution.afloat.waterline.fore) - fore).abs() < 0.002
 
@@ -500,14 +496,12 @@ test "a model of any size is refused as too light, or has the real ship's shares
     return
   }
 
-  real = ship.parse_ship(bulker_json)
+  real = bulker()
   loading = plan.parse_plan(bulker_plan_json, real.holds)
   step = loading.steps[index]
   scaled = Step { ..step, cargo: step.cargo.map(block => samples.scaled_block(block, scale)) }
-  :solved(full) = study_plan(real, Plan { ..loading, steps: [step] }).conditions[0].outcome
-    else panic("the bulker floats")
-  :solved(small) = study_plan(model, Plan { ..loading, steps: [scaled] }).conditions[0].outcome
-    else panic("so does its model")
+  full = solution_of(study_plan(real, Plan { ..loading, steps: [step] }))
+  small = solution_of(study_plan(model, Plan { ..loading, steps: [scaled] }))
   expect (full.worst_shear.per_mille() - small.worst_shear.per_mille()).abs() <= 10
   expect (full.worst_bending.per_mille() - small.worst_bending.per_mille()).abs() <= 10
 }
