@@ -147,6 +147,27 @@ test "there's no worst point if only steps before --from are solved" with scenar
   })
 }
 
+test "an unsolved step that's reported alone has its reason, and no worst point" with scenarios {
+  with_tool(() => {
+    write_file("plan", named_plan_json("By the head", :salt, [
+      ("Half", `"Middle": 3000`),
+      ("All forward", `"Fore": 6000`),
+    ]))
+    stdout = """
+      Box barge: By the head, from step 2
+
+      Step               Aboard t  Aft m  Fore m  Shear  at m  Bending  at m
+         2  All forward     6,000      -       -      -     -        -     -    UNSOLVED
+
+      Step 2 is unsolved: the bow would sink below the table's last draught, 10 m.
+      In each solved step, shear and bending return to zero at both ends within 0.01 t and 1 t·m.
+      The plan fails: 1 step is unsolved.
+
+      """
+    expect run_command("ship plan --from 2") == CommandResult { exit_code: 1, stdout }
+  })
+}
+
 // The verdict is the whole plan's.
 
 test "a reported step that's at fault fails the plan, and the columns fit the rows shown"

@@ -14,7 +14,7 @@ test "--svg saves the chart, even of a plan that fails, and prints the same repo
 
 test "the chart never replaces an input" with scenarios {
   with_tool(() => {
-    for input in ["ship", "./plan"] {
+    for input in ["ship", "plan", "./plan"] {
       expect run_command("ship plan --svg {input}")
         == CommandResult { exit_code: 2, stderr: "hull-loads: --svg names one of the inputs\n" }
     }
@@ -26,7 +26,8 @@ test "the chart never replaces an input" with scenarios {
 test "a chart that can't be saved exits with 3" with scenarios {
   with_tool(() => {
     result = run_command("ship plan --svg missing/out.svg")
-    expect result.exit_code == 3 and result.stderr.contains("the chart wasn't saved")
+    expect result.exit_code == 3 and result.stdout == ""
+    expect result.stderr.contains("the chart wasn't saved")
   })
 }
 

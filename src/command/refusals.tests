@@ -26,6 +26,15 @@ test "bad input exits with 2, and says which file it's in" with scenarios {
   })
 }
 
+test "a row of the ship's file is refused by its place in its list, counting from 0"
+    with scenarios {
+  with_tool(() => {
+    write_file("ship", barge_json.replace(`100, "shear": 2000`, `100, "shear": 0`))
+    stderr = "hull-loads: in the ship's file, \"limits[1].shear\": must be above 0\n"
+    expect run_command("ship plan") == CommandResult { exit_code: 2, stderr }
+  })
+}
+
 test "a lightship that weighs under 1 t in all is refused, and one of 1 t is taken" with scenarios {
   with_tool(() => {
     stderr = "hull-loads: in the ship's file, the lightship must weigh at least 1 t and at most 10,000,000 t\n"
@@ -70,6 +79,16 @@ test "a bad line of a manifest is refused by its step's number and its hold" wit
       stderr = "hull-loads: in the plan's file, step 2, hold 'Middle': {fault}\n"
       expect run_command("ship plan") == CommandResult { exit_code: 2, stderr }
     }
+  })
+}
+
+test "a hold is named as it reads, without its file's escapes" with scenarios {
+  with_tool(() => {
+    hold = `"Lasterom \"\u00d8st\""`
+    write_file("ship", barge_json.replace(`"Middle"`, hold))
+    write_file("plan", plan_json(["", `"Aft": 100, ` + hold + ": -1"]))
+    stderr = "hull-loads: in the plan's file, step 2, hold 'Lasterom \"Øst\"': must be from 0 to 10,000,000 t\n"
+    expect run_command("ship plan") == CommandResult { exit_code: 2, stderr }
   })
 }
 

@@ -2,8 +2,9 @@
 import json
 import server/scenarios { CommandResult, run_command, write_file }
 import ../main { barge_report, with_tool }
-import ../plans { plan_json }
-import ../samples { barge_from, barge_json, barge_plan_json }
+import ../plans { named_plan_json, plan_json }
+import ../samples { barge_from, barge_json, barge_plan_json, pointed_barge }
+import ../ship { Limit }
 
 // The example's plan, which is in salt water.
 
@@ -32,6 +33,51 @@ test "with the origin amidships, only the positions change" with scenarios {
 
       """
     expect run_command("ship plan") == CommandResult { stdout }
+  })
+}
+
+// Plans at the edges of what passes, in fresh water.
+
+test "an end that's out of the water has a negative draught" with scenarios {
+  with_tool(() => {
+    write_file("ship", json.encode(barge_from(-50)))
+    write_file("plan", named_plan_json("Up the river", :fresh, [("Fill aft", `"Aft": 4000`)]))
+    stdout = """
+      Box barge: Up the river
+
+      Step            Aboard t  Aft m  Fore m  Shear   at m  Bending  at m
+         1  Fill aft     4,000   8.00   -2.67  58.4%  -25.0    41.8%  -8.0  hogging
+
+      Worst step: 1, Fill aft.
+      Worst point: shear of 1,167 t at -25.0 m is 58.4% of the limit there, 2,000 t.
+      In each solved step, shear and bending return to zero at both ends within 0.01 t and 1 t·m.
+      Every step is within the limits.
+
+      """
+    expect run_command("ship plan") == CommandResult { stdout }
+  })
+}
+
+test "a load that equals its limit is within it, and the least excess isn't" with scenarios {
+  with_tool(() => {
+    write_file("plan", named_plan_json("To the limit", :fresh, [
+      ("At it", `"Middle": 6400`),
+      ("Past it", `"Middle": 6400.1`),
+    ]))
+    stdout = """
+      Box barge: To the limit
+
+      Step           Aboard t  Aft m  Fore m  Shear  at m  Bending  at m
+         1  At it       6,400   4.20    4.20  80.0%  25.0   100.0%  50.0  sagging
+         2  Past it   6,400.1   4.20    4.20  80.1%  25.0   100.1%  50.0  sagging  OVER LIMIT
+
+      Worst step: 2, Past it.
+      Worst point: sagging of 40,001 t·m at 50.0 m is 100.1% of the limit there, 40,000 t·m.
+      In each solved step, shear and bending return to zero at both ends within 0.01 t and 1 t·m.
+      The plan fails: 1 step is over a limit.
+
+      """
+    expect run_command("ship plan") == CommandResult { exit_code: 1, stdout }
   })
 }
 
@@ -102,7 +148,35 @@ test "a plan with no solved step has no worst point" with scenarios {
   })
 }
 
-// Names.
+// Unusual ships and names.
+
+test "a shear just inside a tapered limit's tip fails the plan" with scenarios {
+  with_tool(() => {
+    var pointed = pointed_barge(5)
+    row = Limit { ..pointed.limits[0], shear: 475 }
+    pointed.limits = [
+      Limit { ..row, shear: 0.001 },
+      Limit { ..row, x: 25 },
+      Limit { ..row, x: 75 },
+      Limit { ..row, x: 100 },
+    ]
+    write_file("ship", json.encode(pointed))
+    write_file("plan", named_plan_json("Tapered stern", :salt, [("Fill", `"Hold": 5000`)]))
+    stdout = """
+      Box barge: Tapered stern
+
+      Step        Aboard t  Aft m  Fore m   Shear  at m  Bending  at m
+         1  Fill     5,000   3.59    3.59  105.3%   0.0     4.9%  50.0  sagging  OVER LIMIT
+
+      Worst step: 1, Fill.
+      Worst point: shear of 0.14 t at 0.0 m is 105.3% of the limit there, 0.133 t.
+      In each solved step, shear and bending return to zero at both ends within 0.01 t and 1 t·m.
+      The plan fails: 1 step is over a limit.
+
+      """
+    expect run_command("ship plan") == CommandResult { exit_code: 1, stdout }
+  })
+}
 
 test "a name can't send control characters to the terminal" with scenarios {
   with_tool(() => {
