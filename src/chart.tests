@@ -1,10 +1,12 @@
+import ./drawings {
+  area_of, attribute, cards, extent, height_at, number, polylines, shapes, tags, texts,
+}
 import ./fonts { Font }
 import ./plans { plan_json, read_and_study }
 import ./samples {
   barge, barge_from, barge_json, barge_plan_json, bulker, bulker_plan_json, other_sterns,
 }
 import ./stages
-import ./svg { Point }
 
 fn chart_of(
   source: Str,
@@ -16,10 +18,7 @@ fn chart_of(
   chart(vessel, loading, Study { ..results, first_step })
 }
 
-// Returns each card's source, starting with its style.
-fn cards(drawing: Str) -> List<Text> {
-  drawing.split_text("<rect class='card").list()[1..].map(part => Text(part))
-}
+// What the chart says of each step.
 
 test "every step has a card, and only the worst is outlined" {
   drawing = chart_of(barge_plan_json)
@@ -42,31 +41,7 @@ test "an unsolved step shows its weight and the reason, and no curves" {
   expect not drawing.contains("card worst")
 }
 
-// All that's drawn, apart from the words and the grid, which follow the positions.
-fn shapes(drawing: Str) -> List<Text> {
-  drawing.lines()
-    .filter(line => not line.contains("<text") and not line.contains("class='grid'"))
-    .map(line => Text(line))
-}
-
-test "the picture doesn't depend on the origin" {
-  steps = plan_json([`"Aft": 2000, "Middle": 6000`])
-  expect shapes(chart_of(steps, barge_from(each(other_sterns)))) == shapes(chart_of(steps))
-}
-
-test "a name can't add markup" {
-  drawing = chart_of(barge_plan_json.replace("Empty", `<b>&\u0001`))
-  expect drawing.contains("1. &lt;b&gt;&amp;\u{fffd}<")
-}
-
-// Returns the words of each text of this class.
-fn texts(drawing: Str, class: Str) -> List<Text> {
-  drawing.lines()
-    .filter(line => line.starts_with("<text class='{class}'"))
-    .map(line => Text((line.cut('>').1 else "").trim_suffix("</text>")))
-}
-
-// main.tests has the printed report of this plan's first two steps.
+// command/report.tests has the printed report of this plan's first two steps.
 test "the chart of a plan that fails in shear says what the report does" {
   weak = ship.parse_ship(barge_json.replace(`"shear": 2000`, `"shear": 1100`))
   drawing = chart_of(plan_json([`"Fore": 6000`, `"Aft": 2000, "Middle": 6000`, ""]), weak)
@@ -91,41 +66,11 @@ test "a hold stands out only in the step that changed it" {
   expect changes == [0, 1, 1, 1]
 }
 
-// The rest reads the drawing back, and measures it.
+// Where the cards and their curves are drawn.
 
-fn attribute(tag: Str, name: Str) -> Text {
-  rest = tag.replace("\"", "'").cut_text(" {name}='").1.map(rest => Text(rest))
-    else panic("no {name} in {tag}")
-  rest.cut('\'').0
-}
-
-fn number(text: Str) -> F64 { text.to_float() else panic("{text} isn't a number") }
-
-fn area_of(tag: Str) -> Rect {
-  Rect {
-    left: number(attribute(tag, "x")),
-    top: number(attribute(tag, "y")),
-    width: number(attribute(tag, "width")),
-    height: number(attribute(tag, "height")),
-  }
-}
-
-fn tags(drawing: Str, start: Str) -> List<Text> {
-  drawing.lines().filter(line => line.contains("<{start}")).map(line => Text(line))
-}
-
-fn polylines(drawing: Str, class: Str) -> List<List<Point>> {
-  tags(drawing, "polyline class='{class}'")
-    .map(tag => attribute(tag, "points").words().map(pair => {
-      (x, y) = pair.cut(',')
-      Point { x: number(x), y: number(y else "") }
-    }))
-}
-
-fn height_at(line: [Point], x: F64) -> F64 {
-  next = line.find_where(point => point.x > x) else return line[line.size - 1].y
-  (from, to) = (line[next - 1], line[next])
-  from.y + (to.y - from.y) * (x - from.x) / (to.x - from.x)
+test "the picture doesn't depend on the origin" {
+  steps = plan_json([`"Aft": 2000, "Middle": 6000`])
+  expect shapes(chart_of(steps, barge_from(each(other_sterns)))) == shapes(chart_of(steps))
 }
 
 test "the cards are all on the page, in order, and none covers another" {
@@ -191,7 +136,9 @@ test "a card's weights and buoyancy are its own step's, on one scale" {
   }
 }
 
-// main.tests has the printed report of this plan, in salt water.
+// With --stages.
+
+// command/stages.tests has the printed report of this plan, in salt water.
 fn shift_forward() -> Text {
   steps = plan_json([
     `"Aft": 4000, "Middle": 3000, "Fore": 500`,
@@ -272,7 +219,9 @@ test "a long best order is wrapped, and none of it is lost" {
   expect notes.join(" ").ends_with(": {names[0]}, {names[2]}, {names[1]}.")
 }
 
-// main.tests has the printed report from step 5.
+// With --from.
+
+// command/from_step.tests has the printed report from step 5.
 fn bulker_from(first_step: Int) -> Text {
   chart_of(bulker_plan_json, bulker(), with_stages: true, first_step: first_step)
 }
@@ -311,29 +260,18 @@ test "the outlined card is the worst that's left, even if it isn't the first" {
   expect texts(drawing, "lead strong alarm") == ["The plan fails: 1 step is over a limit."]
 }
 
+// Names that are long or odd.
+
+test "a name can't add markup" {
+  drawing = chart_of(barge_plan_json.replace("Empty", `<b>&\u0001`))
+  expect drawing.contains("1. &lt;b&gt;&amp;\u{fffd}<")
+}
+
 test "a long title is cut short before its ending" {
   steps = barge_plan_json.replace("first", "x".repeat(200))
   [title] = texts(chart_of(steps, with_stages: true, first_step: 2), "title")
     else panic("a chart has one title")
   expect title.ends_with("x…, from step 2") and svg.text_width(title, 26) <= content_width
-}
-
-// Returns where a text's words begin and end, when they're drawn in this font.
-fn extent(tag: Str, font: Font, font_size: F64) -> (F64, F64) {
-  words = (tag.cut('>').1 else "").trim_suffix("</text>")
-    .replace("&lt;", "<")
-    .replace("&gt;", ">")
-    .replace("&quot;", "\"")
-    .replace("&#39;", "'")
-    .replace("&amp;", "&")
-  width = if tag.contains(" textLength=") {
-    number(attribute(tag, "textLength"))
-  } else {
-    font.width(words, font_size)
-  }
-
-  x = number(attribute(tag, "x"))
-  if attribute(tag, "class").words().has("end") { (x - width, x) } else { (x, x + width) }
 }
 
 fn check_title(drawing: Str, first_step: Int, font: Font) {

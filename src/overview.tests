@@ -1,3 +1,4 @@
+import ./drawings { faded_parts }
 import ./plans { study_of }
 import ./samples { barge }
 
@@ -18,19 +19,6 @@ test "the scale stretches for a step that's over a limit, and an unsolved step h
   drawing = overview_of([`"Middle": 12800`, `"Aft": 6000`])
   expect drawing.contains("class='limit' points='760,52 760,108'")
   expect drawing.count("<rect class='bending'") == 1 and drawing.contains(">UNSOLVED<")
-}
-
-// The words of each text that's faded, and the class of each such bar.
-fn faded_parts(drawing: Str) -> List<Text> {
-  drawing.split_text("<g opacity='0.45'>\n").list()[1..].map(part => {
-    Text(
-      if part.starts_with("<rect") {
-        part.split('\'').list()[1]
-      } else {
-        part.split('>').list()[1].trim_suffix("</text")
-      }
-    )
-  })
 }
 
 test "the steps before the report's first are faded and marked as done, and no others" {
