@@ -2,7 +2,7 @@ import ./plans { study_of }
 import ./samples { barge }
 import ./ship { Hold }
 import ./strain { Strain }
-import ./study { Outcome, Progress }
+import ./study { Outcome }
 
 fn labels(results: Study) -> List<Text> {
   results.conditions.map(row => match row.progress {
