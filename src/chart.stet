@@ -2,13 +2,14 @@
 // stacked.
 import markup
 import unicode/wrapping
+import ./condition { Condition }
 import ./overview
 import ./panels { Extents, Panel }
 import ./plan { Plan }
 import ./profile
 import ./ship { Ship, total_mass }
-import ./study { Condition, Study }
 import ./strips
+import ./study { Study }
 import ./svg { Rect }
 import ./units { Tonnes }
 import ./wording

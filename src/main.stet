@@ -5,11 +5,12 @@ import cli
 import io
 import system
 import ./chart
+import ./condition { StepNumber }
 import ./plan
 import ./report
 import ./ship { Invalid }
 import ./stages
-import ./study { StepNumber, Study }
+import ./study { Study }
 
 // Works out shear and bending along a hull for each step of a loading plan, and finds the step that
 // comes closest to the ship's limits. Exits with 1 if a step is over a limit or unsolved.

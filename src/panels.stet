@@ -1,8 +1,10 @@
 // The three plots of one step: weight and buoyancy, shear, and bending.
 import markup
+import ./condition { Condition }
 import ./ship { Ship }
+import ./solution { Solution }
 import ./strain { Strain }
-import ./study { Condition, Solution, Study }
+import ./study { Study }
 import ./svg { Point, Rect, Scale }
 import ./units { Position, Tonnes }
 import ./wording

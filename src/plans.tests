@@ -1,8 +1,9 @@
 // Writes plans for the tests, and studies them.
 import ./plan { Plan }
 import ./ship { Ship }
+import ./solution { Solution }
 import ./stages
-import ./study { Solution, Study }
+import ./study { Study }
 
 // A test's plan is in fresh water unless it says otherwise, so that its draughts are easy to work
 // out by hand. Salt water is what a file gets if it gives no density, as the examples' plans do.

@@ -2,9 +2,10 @@
 // any earlier steps that are at fault, and the verdict on the whole plan.
 import printf
 import unicode { Align }
+import ./condition { Condition, Verdict }
 import ./plan { Plan }
 import ./ship { Ship, total_mass }
-import ./study { Condition, Study, Verdict }
+import ./study { Study }
 import ./wording { exact, percent, position }
 
 table Column | heading: Str | align: Align {

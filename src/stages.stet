@@ -1,11 +1,12 @@
 // Judges the ship part-way through each step, as well as at its end.
 import parallel
 import ./changes { Done, all_done, done_holds }
+import ./condition { BestOrder, Condition }
 import ./orders { Solved }
 import ./plan { Plan, Step }
 import ./ship { Name, Ship }
 import ./strain { is_no_worse }
-import ./study { BestOrder, Condition, Study }
+import ./study { Study }
 
 // Above each step's end, the study has its worst solved stage and its first unsolved one. The other
 // stages are judged but not kept. Fails if a step has too many changes.

@@ -1,8 +1,9 @@
 import ./plans { study_of }
 import ./samples { barge }
 import ./ship { Hold }
+import ./solution { Outcome }
 import ./strain { Strain }
-import ./study { Outcome }
+import ./study
 
 fn labels(results: Study) -> List<Text> {
   results.conditions.map(row => match row.progress {

@@ -1,14 +1,15 @@
 // Works through every step of a plan, and says which comes closest to the ship's limits.
+import ./condition { Condition, StepNumber, Verdict }
 import ./displacement { matches_table }
-import ./flotation { Afloat, CannotFloat, Hull }
-import ./girder { Curves, Residue }
+import ./flotation { Hull }
+import ./girder { Curves }
 import ./peaks
-import ./plan { Plan, Step }
+import ./plan { Plan }
 import ./safety
-import ./ship { Limit, Name, Ship }
+import ./ship { Limit, Ship }
+import ./solution { solve }
 import ./strain { Strain, find_worst, is_no_worse }
 import ./strips { Cuts }
-import ./units { Tonnes }
 
 // `limits` has a row for each cut, and `conditions` has the rows of the whole plan. The report
 // starts at `first_step`, but the earlier rows still count toward whether the plan is safe.
@@ -18,27 +19,6 @@ pub data Study {
   conditions: List<Condition>,
   first_step: StepNumber = 1,
 }
-
-pub type StepNumber = Int where it >= 1
-
-// The ship after the step with this `number`, or part-way through it. `step` has what's aboard
-// then, and `weight` is the lightship and that cargo together, on each strip.
-pub data Condition {
-  number: StepNumber,
-  progress: Progress,
-  step: Step,
-  weight: List<Tonnes>,
-  outcome: Outcome,
-}
-
-// A step has a best order only if it has stages, and they were judged.
-pub type Progress = part_way(done: List<Name>) | finished(BestOrder?)
-pub type BestOrder = found(holds: List<Name>, peak: Strain) | none_stays_solved
-
-pub type Outcome = solved(Solution) | unsolved(Unsolved)
-pub type Unsolved = cannot_float(CannotFloat) | unbalanced(Residue)
-
-pub data Solution { afloat: Afloat, curves: Curves, worst_shear: Strain, worst_bending: Strain }
 
 // The worst point of several rows. `index` is its place in `conditions`.
 pub data Closest { index: Size, strain: Strain }
@@ -158,27 +138,6 @@ pub fn study_plan(ship: Ship, plan: Plan) -> Study {
   Study { cuts, limits, conditions }
 }
 
-fn solve(hull: Hull, cuts: Cuts, limits: [Limit], weight: [Tonnes]) -> Outcome {
-  claim if result is :solved(solution) {
-    loads = solution.curves.without_residue(cuts)
-    peaks.bounds_shear(solution.worst_shear, limits, loads)
-      and peaks.bounds_bending(solution.worst_bending, limits, loads)
-      and peaks.spares_the_ends(solution.worst_bending, limits)
-  }
-
-  afloat = hull.float(weight) catch reason { return :unsolved(:cannot_float(reason)) }
-  curves = girder.balance(cuts, weight, afloat.buoyancy) catch residue {
-    return :unsolved(:unbalanced(residue))
-  }
-
-  loads = curves.without_residue(cuts)
-  worst_shear = strain.worst_shear(limits, loads.shear)
-  worst_bending = peaks.worst_bending(limits, loads)
-  proof peaks.shear_peaks_at_a_cut(limits, loads, worst_shear)
-  proof peaks.bending_peaks_between_the_ends(limits, loads, worst_bending)
-  :solved(Solution { afloat, curves, worst_shear, worst_bending })
-}
-
 spec fn is_within(curves: Curves, limits: [Limit]) -> Bool {
   curves.shear.size == limits.size
     and curves.bending.size == limits.size
@@ -186,34 +145,6 @@ spec fn is_within(curves: Curves, limits: [Limit]) -> Bool {
       -limit.shear <= curves.shear[i] <= limit.shear
         and -limit.sagging <= curves.bending[i] <= limit.hogging
     }
-}
-
-pub fn Solution.worst(self) -> Strain {
-  claim result == @worst_shear or result == @worst_bending
-  claim is_no_worse(@worst_shear, result) and is_no_worse(@worst_bending, result)
-
-  // Of equal shares, shear comes before bending.
-  claim if is_no_worse(@worst_bending, @worst_shear) { result == @worst_shear }
-
-  both = [@worst_shear, @worst_bending]
-  both[find_worst(both)]
-}
-
-pub type Verdict = within_limits | over_limit | unsolved
-
-pub fn Condition.verdict(self) -> Verdict {
-  claim result == match @outcome {
-    :unsolved(_) => Verdict.unsolved
-    :solved(solution) => if solution.worst_shear.is_over_limit()
-        or solution.worst_bending.is_over_limit() {
-      :over_limit
-    } else {
-      :within_limits
-    }
-  }
-
-  :solved(solution) = @outcome else return :unsolved
-  if solution.worst().is_over_limit() { :over_limit } else { :within_limits }
 }
 
 pub fn Study.is_safe(self) -> Bool {

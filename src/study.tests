@@ -2,7 +2,7 @@
 import ./plans { read_and_study, solution_of, study_of }
 import ./samples { barge, barge_json, bulker, bulker_json, bulker_plan_json }
 import ./ship { Block, Hold }
-import ./units { Position }
+import ./units { Position, Tonnes }
 
 fn Study.verdicts(self) -> List<Verdict> { @conditions.map(condition => condition.verdict()) }
 

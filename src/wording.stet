@@ -1,8 +1,10 @@
 // The figures and sentences that the printed report and the chart share.
+import ./condition { BestOrder, Condition }
 import ./girder
 import ./ship { Name, Ship }
+import ./solution { Unsolved }
 import ./strain { Strain }
-import ./study { BestOrder, Condition, Study, Unsolved }
+import ./study { Study }
 import ./units { Metres }
 
 // Rounds a result to the places that mean something at its size.
