@@ -3,6 +3,7 @@
 import markup
 import unicode/wrapping
 import ./condition { Condition }
+import ./excerpt { Excerpt }
 import ./overview
 import ./panels { Extents, Panel }
 import ./plan { Plan }
@@ -34,12 +35,13 @@ data Sheet {
   extents: Extents,
 }
 
-pub fn chart(ship: Ship, plan: Plan, study: Study) -> Text {
+pub fn chart(ship: Ship, plan: Plan, excerpt: Excerpt) -> Text {
+  study = excerpt.whole
   lightship = strips.spread(ship.lightship, study.cuts)
   sheet = Sheet { ship, plan, study, lightship, extents: Extents.of(study) }
   names = "{ship.name}: {plan.name}"
 
-  (heading, headline_height) = headline(names, study)
+  (heading, headline_height) = headline(names, excerpt)
   summary = Rect {
     left: margin,
     top: headline_height,
@@ -48,8 +50,8 @@ pub fn chart(ship: Ship, plan: Plan, study: Study) -> Text {
   }
 
   var drawing = heading, bottom = summary.bottom()
-  drawing.add(svg.window(summary, overview.overview(study, content_width)))
-  if stage_notes(ship, study) is some((notes, height)) {
+  drawing.add(svg.window(summary, overview.overview(excerpt, content_width)))
+  if stage_notes(ship, excerpt) is some((notes, height)) {
     area = Rect { ..summary, top: bottom + gutter, height }
     drawing.add(svg.window(area, notes))
     bottom = area.bottom()
@@ -57,14 +59,13 @@ pub fn chart(ship: Ship, plan: Plan, study: Study) -> Text {
 
   drawing.add(legend(bottom + 30))
 
-  rows = study.reported_rows()
-  count = rows.size
+  conditions = excerpt.conditions()
+  count = conditions.size
   columns = if count == 4 { 2 } else { min(count, 3) }
   width = (content_width + gutter) / F64(columns) - gutter
-  done_count = study.conditions.size - count
-  worst = study.closest()?.index
+  worst = excerpt.closest()?.condition
   cards_top = bottom + 46
-  for index, row in rows {
+  for index, condition in conditions {
     area = Rect {
       left: margin + F64(index % columns) * (width + gutter),
       top: cards_top + F64(index / columns) * (card_height + gutter),
@@ -72,12 +73,12 @@ pub fn chart(ship: Ship, plan: Plan, study: Study) -> Text {
       height: card_height,
     }
 
-    drawing.add(svg.window(area, sheet.card(row, width, worst == done_count + index)))
+    drawing.add(svg.window(area, sheet.card(condition, width, condition == worst)))
     bottom = area.bottom()
   }
 
   drawing.add(svg.text("quiet", margin, bottom + 26, wording.describe_tolerance(ship)))
-  document("{names}{wording.title_ending(study)}", bottom + 44, drawing).xml()
+  document("{names}{wording.title_ending(excerpt)}", bottom + 44, drawing).xml()
 }
 
 fn document(title: Str, height: F64, drawing: Html) -> Html {
@@ -92,13 +93,13 @@ fn document(title: Str, height: F64, drawing: Html) -> Html {
 }
 
 // Also returns its height.
-fn headline(names: Str, study: Study) -> (Html, F64) {
-  ending = wording.title_ending(study)
+fn headline(names: Str, excerpt: Excerpt) -> (Html, F64) {
+  ending = wording.title_ending(excerpt)
   title = svg.shorten(names, 26, content_width - svg.text_width(ending, 26)) + ending
   var drawing = svg.fitted_text("title", margin, 46, title, 26)
-  tone = if study.is_safe() { "" } else { "alarm" }
-  drawing.add(svg.text("lead strong {tone}", margin, 76, wording.describe_verdict(study)))
-  lines = worst_point_lines(study)
+  tone = if excerpt.whole.is_safe() { "" } else { "alarm" }
+  drawing.add(svg.text("lead strong {tone}", margin, 76, wording.describe_verdict(excerpt.whole)))
+  lines = worst_point_lines(excerpt)
   for row, line in lines {
     drawing.add(svg.text("lead", margin, 100 + 22 * F64(row), line))
   }
@@ -106,11 +107,11 @@ fn headline(names: Str, study: Study) -> (Html, F64) {
   (drawing, 96 + 22 * F64(max(lines.size, 1)))
 }
 
-fn worst_point_lines(study: Study) -> List<Text> {
-  closest = study.closest() else return []
-  step = wording.describe_closest_step(study, closest.index)
+fn worst_point_lines(excerpt: Excerpt) -> List<Text> {
+  closest = excerpt.closest() else return []
+  step = wording.describe_closest_step(excerpt, closest.condition)
   point = "Worst point: {wording.describe_strain(closest.strain)}."
-  match study.conditions[closest.index].progress {
+  match closest.condition.progress {
     // The holds that are done come last, and cutting them off would hide which stage it is.
     :part_way(_) => svg.wrap("{step}.", 16, sentence_width) + [point]
     :finished(_) => ["{svg.shorten(step, 16, content_width / 3)}. {point}"]
@@ -118,8 +119,9 @@ fn worst_point_lines(study: Study) -> List<Text> {
 }
 
 // The report's sentences on stages and best orders, and their height. Returns none if it has none.
-fn stage_notes(ship: Ship, study: Study) -> (Html, F64)? {
-  lines = wording.describe_stages(ship, study).flat_map(note => svg.wrap(note, 12, sentence_width))
+fn stage_notes(ship: Ship, excerpt: Excerpt) -> (Html, F64)? {
+  lines =
+    wording.describe_stages(ship, excerpt).flat_map(note => svg.wrap(note, 12, sentence_width))
   if lines.is_empty() { return none }
 
   height = 48 + 18 * F64(lines.size)

@@ -15,7 +15,7 @@ fn chart_of(
   first_step: Int = 1,
 ) -> Text {
   (loading, results) = read_and_study(vessel, source, with_stages)
-  chart(vessel, loading, Study { ..results, first_step })
+  chart(vessel, loading, Excerpt { whole: results, first_step })
 }
 
 // What the chart says of each step.
@@ -96,7 +96,7 @@ test "the cards are all on the page, in order, and none covers another" {
 // Points are rounded to a tenth of a pixel, and a curve climbs by up to a few pixels in one.
 test "each marker is on its curve, at the reported place and share of the limit that's drawn" {
   (loading, results) = read_and_study(bulker(), bulker_plan_json)
-  for index, card in cards(chart(bulker(), loading, results)) {
+  for index, card in cards(chart(bulker(), loading, Excerpt { whole: results, first_step: 1 })) {
     :solved(solution) = results.conditions[index].outcome else panic("the example is solved")
     for panel, (class, worst) in [
       ("shear", solution.worst_shear),
@@ -340,7 +340,7 @@ fn chart_with_names(name: Str, first_step: Int) -> Text {
   })
 
   loading = Plan { name, water_density: 1, steps: cargoes.map(cargo => plan.Step { name, cargo }) }
-  chart(vessel, loading, Study { ..stages.study_stages(vessel, loading), first_step })
+  chart(vessel, loading, Excerpt { whole: stages.study_stages(vessel, loading), first_step })
 }
 
 type LaterStep = Int where 2 <= it <= 4

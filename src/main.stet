@@ -6,6 +6,7 @@ import io
 import system
 import ./chart
 import ./condition { StepNumber }
+import ./excerpt { Excerpt }
 import ./plan
 import ./report
 import ./ship { Invalid }
@@ -57,15 +58,17 @@ fn run(options: Options) -> Bool {
     }
   }
 
-  // The report and the chart get the rows as they were judged, which --from has no part in.
+  // The report and the chart get the plan as it was judged, which --from has no part in.
   claim before report.report(_, _, printed) {
     any judge returned studied {
-      printed == Study { ..studied, first_step: options.first_step }
+      printed.whole == studied and printed.first_step == options.first_step
     }
   }
 
   claim before chart.chart(_, _, drawn) {
-    any judge returned studied { drawn == Study { ..studied, first_step: options.first_step } }
+    any judge returned studied {
+      drawn.whole == studied and drawn.first_step == options.first_step
+    }
   }
 
   vessel = ship.parse_ship(read_input(options.ship)) catch Invalid(e) {
@@ -84,18 +87,18 @@ fn run(options: Options) -> Bool {
     fail Failure.bad_input("in the plan's file, {e.message}")
   }
 
-  results = Study { ..whole, first_step: options.first_step }
+  excerpt = Excerpt { whole, first_step: options.first_step }
   if options.svg is some(file) {
-    save_chart(options, file, chart.chart(vessel, loading, results)) catch io.Error(e) {
+    save_chart(options, file, chart.chart(vessel, loading, excerpt)) catch io.Error(e) {
       fail Failure.write_failed("the chart wasn't saved: {e}")
     }
   }
 
-  io.with_stdout(print => print(report.report(vessel, loading, results))) catch e {
+  io.with_stdout(print => print(report.report(vessel, loading, excerpt))) catch e {
     fail Failure.write_failed("the report is incomplete: {e.text()}")
   }
 
-  results.is_safe()
+  whole.is_safe()
 }
 
 fn report_error(exit_code: u8, message: Str) -> u8 {

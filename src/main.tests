@@ -33,7 +33,8 @@ test "damaged input is studied or refused, and never panics" (position: u16, new
 
   vessel = ship.parse_ship(input[..barge_json.size]) catch _ { return }
   loading = plan.parse_plan(input[barge_json.size..], vessel.holds) catch _ { return }
-  results = study.study_plan(vessel, loading)
-  _ = report.report(vessel, loading, results)
-  _ = chart.chart(vessel, loading, results)
+  whole = study.study_plan(vessel, loading)
+  excerpt = Excerpt { whole, first_step: 1 }
+  _ = report.report(vessel, loading, excerpt)
+  _ = chart.chart(vessel, loading, excerpt)
 }

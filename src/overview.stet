@@ -1,6 +1,8 @@
 // The top of the chart: a pair of bars for each row of the whole plan, for its shares of the
 // limits. The rows before the report's first are drawn as done with.
 import markup
+import ./condition { find_closest }
+import ./excerpt { Excerpt }
 import ./strain { Strain }
 import ./study { Study }
 import ./svg { Point, Rect, Scale }
@@ -14,26 +16,24 @@ pub fn height(study: Study) -> F64 {
   heading_height + row_height * F64(study.conditions.size) + 10
 }
 
-pub fn overview(study: Study, width: F64) -> Html {
-  closest = study.closest()
-
-  // The longest bar may be one that's done with.
-  most = if study.closest_from(1) is some(worst) { max(percentage(worst.strain), 100) } else { 100 }
-  scale = Scale { low: 0, high: most, start: names_width, end: width - 150 }
+pub fn overview(excerpt: Excerpt, width: F64) -> Html {
+  study = excerpt.whole
+  worst = excerpt.closest()?.condition
+  scale = Scale { low: 0, high: highest_percentage(study), start: names_width, end: width - 150 }
 
   var drawing = svg.rect("frame", Rect { left: 0, top: 0, width, height: height(study) })
   drawing.add(svg.text("heading", 16, 27, "Share of the local limit, at each step's worst points"))
-  if closest is some(worst) {
-    band = Rect { left: 8, top: row_top(worst.index), width: width - 16, height: row_height }
+  if study.conditions.find_where(condition => condition == worst) is some(index) {
+    band = Rect { left: 8, top: row_top(index), width: width - 16, height: row_height }
     drawing.add(svg.rect("band", band))
   }
 
   drawing.add(grid(scale, row_top(study.conditions.size)))
   for index, condition in study.conditions {
     top = row_top(index)
-    is_done = not study.reports(condition)
+    is_done = not excerpt.includes(condition)
     name = svg.shorten(wording.label(condition), 12, names_width - 18)
-    style = if closest?.index == index { "strong" } else { "" }
+    style = if condition == worst { "strong" } else { "" }
     drawing.add(fade_if(is_done, svg.text(style, 16, top + 18, name)))
     if is_done {
       drawing.add(svg.text("quiet end", width - 16, top + 18, "done"))
@@ -51,6 +51,12 @@ pub fn overview(study: Study, width: F64) -> Html {
 }
 
 fn row_top(index: Int) -> F64 { heading_height + row_height * F64(index) }
+
+// The longest bar may be one from before the excerpt.
+fn highest_percentage(study: Study) -> F64 {
+  closest = find_closest(study.conditions.map(condition => condition)) else return 100
+  max(percentage(closest.strain), 100)
+}
 
 fn percentage(strain: Strain) -> F64 { 100 * F64(strain.load) / F64(strain.limit) }
 

@@ -4,7 +4,7 @@ import ./samples { barge }
 
 // At this width, the longest bar that fits is 1,000 px.
 fn overview_of(manifests: [Str], first_step: Int = 1) -> Text {
-  overview(Study { ..study_of(barge(), manifests), first_step }, 1410).into_text()
+  overview(Excerpt { whole: study_of(barge(), manifests), first_step }, 1410).into_text()
 }
 
 test "a bar's length is its share of the limit, and the worst step's row is shaded" {

@@ -1,4 +1,6 @@
 // Writes plans for the tests, and studies them.
+import ./condition { Closest }
+import ./excerpt { Excerpt }
 import ./plan { Plan }
 import ./ship { Ship }
 import ./solution { Solution }
@@ -55,4 +57,9 @@ pub fn study_of(ship: Ship, manifests: [Str], with_stages: Bool = false) -> Stud
 pub fn solution_of(results: Study) -> Solution {
   :solved(solution) = results.conditions[0].outcome else panic("the first step isn't solved")
   solution
+}
+
+// The worst point of a whole study.
+pub fn closest_in(results: Study) -> Closest? {
+  Excerpt { whole: results, first_step: 1 }.closest()
 }

@@ -3,9 +3,9 @@
 import printf
 import unicode { Align }
 import ./condition { Condition, Verdict }
+import ./excerpt { Excerpt }
 import ./plan { Plan }
 import ./ship { Ship, total_mass }
-import ./study { Study }
 import ./wording { exact, percent, position }
 
 table Column | heading: Str | align: Align {
@@ -22,13 +22,13 @@ table Column | heading: Str | align: Align {
   verdict    | ""           | :left
 }
 
-pub fn report(ship: Ship, plan: Plan, study: Study) -> Text {
+pub fn report(ship: Ship, plan: Plan, excerpt: Excerpt) -> Text {
   var rows: List<List<Text>> = [Column.all.map(column => Text(column.heading))]
-  for condition in study.reported_rows() { rows.push(row(condition)) }
+  for condition in excerpt.conditions() { rows.push(row(condition)) }
 
-  title = printf.replace_control_chars("{ship.name}: {plan.name}{wording.title_ending(study)}")
+  title = printf.replace_control_chars("{ship.name}: {plan.name}{wording.title_ending(excerpt)}")
   steps = unicode.format_table(rows, Column.all.map(column => column.align))
-  findings = findings(ship, study).map(line => printf.replace_control_chars(line))
+  findings = findings(ship, excerpt).map(line => printf.replace_control_chars(line))
   "{title}\n\n{steps}\n{findings.join("\n")}\n"
 }
 
@@ -60,25 +60,25 @@ fn row(condition: Condition) -> List<Text> {
   ]
 }
 
-fn findings(ship: Ship, study: Study) -> List<Text> {
-  var lines = wording.describe_stages(ship, study)
-  for condition in study.reported_rows() {
+fn findings(ship: Ship, excerpt: Excerpt) -> List<Text> {
+  var lines = wording.describe_stages(ship, excerpt)
+  for condition in excerpt.conditions() {
     if condition.progress is :finished(_) and condition.outcome is :unsolved(reason) {
       lines.push("Step {condition.number} is unsolved: {wording.describe_unsolved(reason, ship)}.")
     }
   }
 
-  if study.closest() is some(closest) {
-    lines.push("{wording.describe_closest_step(study, closest.index)}.")
+  if excerpt.closest() is some(closest) {
+    lines.push("{wording.describe_closest_step(excerpt, closest.condition)}.")
     lines.push("Worst point: {wording.describe_strain(closest.strain)}.")
   }
 
   lines.push(wording.describe_tolerance(ship))
   for (verdict, fault) in [(Verdict.over_limit, "over a limit"), (Verdict.unsolved, "unsolved")] {
-    steps = study.earlier_steps_with(verdict).map(step => "{step}")
+    steps = excerpt.earlier_steps_with(verdict).map(step => "{step}")
     if not steps.is_empty() { lines.push("Earlier steps {fault}: {steps.join(", ")}.") }
   }
 
-  lines.push(wording.describe_verdict(study))
+  lines.push(wording.describe_verdict(excerpt.whole))
   lines
 }

@@ -31,10 +31,10 @@ test "every step that the verdict counts is flagged or listed as earlier, and no
 ) {
   source = plan_json(loads.map(load => load.manifest))
   (loading, judged) = read_and_study(barge(), source, with_stages)
-  whole = report(barge(), loading, judged)
+  whole = report(barge(), loading, Excerpt { whole: judged, first_step: 1 })
 
   for first_step in 1..=loads.size {
-    printed = report(barge(), loading, Study { ..judged, first_step })
+    printed = report(barge(), loading, Excerpt { whole: judged, first_step })
     var ending = List<Text>(), counts = List<Text>()
     for (flag, fault) in [("OVER LIMIT", "over a limit"), ("UNSOLVED", "unsolved")] {
       steps = flagged_steps(whole, flag)

@@ -1,7 +1,7 @@
 // Judges the ship part-way through each step, as well as at its end.
 import parallel
 import ./changes { Done, all_done, done_holds }
-import ./condition { BestOrder, Condition }
+import ./condition { BestOrder, Condition, find_closest }
 import ./orders { Solved }
 import ./plan { Plan, Step }
 import ./ship { Name, Ship }
@@ -84,8 +84,7 @@ fn step_rows(ship: Ship, plan: Plan, ends: Study, index: Size) -> List<Condition
   }
 
   order = best_order(changed, solved_stages(stages, conditions))
-  judged = Study { ..ends, conditions }
-  var rows = shown(judged)
+  var rows = shown(conditions)
   rows.push(Condition { ..end, progress: :finished(order) })
   prove if rows.all(row => passes(row)) {
     every done in 1..all_done(changed.size) {
@@ -118,17 +117,17 @@ fn alone(plan: Plan, step: Step) -> Plan {
 }
 
 // `stages` has all of one step's stages, in their order.
-fn shown(stages: Study) -> List<Condition> {
-  claim every row in result { stages.conditions.has(row) }
-  claim if result.all(row => passes(row)) { stages.conditions.all(stage => passes(stage)) }
+fn shown(stages: [Condition]) -> List<Condition> {
+  claim every row in result { stages.has(row) }
+  claim if result.all(row => passes(row)) { stages.all(stage => passes(stage)) }
 
   // If any stage is over a limit, or unsolved, then so is one that's shown.
-  claim every stage in stages.conditions {
+  claim every stage in stages {
     stage.verdict() == :within_limits or result.any(row => row.verdict() == stage.verdict())
   }
 
   // No solved stage has a larger share than the first that's shown.
-  claim every stage in stages.conditions {
+  claim every stage in stages {
     if stage.outcome is :solved(solution) {
       result.first()?.outcome is some(:solved(first))
         and is_no_worse(solution.worst(), first.worst())
@@ -136,8 +135,16 @@ fn shown(stages: Study) -> List<Condition> {
   }
 
   var rows = List<Condition>()
-  if stages.closest_from(1) is some(worst) { rows.push(stages.conditions[worst.index]) }
-  if stages.conditions.first_where(stage => stage.verdict() == :unsolved) is some(unsolved) {
+  if find_closest(stages.map(stage => stage)) is some(worst) {
+    // If any stage is over a limit, then so is the worst.
+    prove every stage in stages {
+      if stage.verdict() == :over_limit { worst.condition.verdict() == :over_limit }
+    }
+
+    rows.push(worst.condition)
+  }
+
+  if stages.first_where(stage => stage.verdict() == :unsolved) is some(unsolved) {
     rows.push(unsolved)
   }
 

@@ -1,4 +1,4 @@
-import ./plans { study_of }
+import ./plans { closest_in, study_of }
 import ./samples { barge }
 import ./ship { Hold }
 import ./solution { Outcome }
@@ -33,10 +33,12 @@ test "of equal shares, a stage is worse than its step's end, but not than the st
   twin.holds.push(Hold { name: "Deck", from: 0, to: 100 })
 
   results = study_of(twin, ["", `"Port": 1000, "Deck": 2000`], with_stages: true)
-  expect labels(results) == ["1", "2 Port", "2"] and results.closest()?.index == 1
+  expect labels(results) == ["1", "2 Port", "2"]
+    and closest_in(results)?.condition == results.conditions[1]
 
   again = study_of(twin, [`"Port": 1000`, `"Deck": 2000`], with_stages: true)
-  expect labels(again) == ["1", "2 Deck", "2"] and again.closest()?.index == 0
+  expect labels(again) == ["1", "2 Deck", "2"]
+    and closest_in(again)?.condition == again.conditions[0]
 }
 
 test "a step whose end is unsolved still has a best order" {

@@ -1,4 +1,4 @@
-// Works through every step of a plan, and says which comes closest to the ship's limits.
+// Judges the ship at the end of every step of a plan.
 import ./condition { Condition, StepNumber, Verdict }
 import ./displacement { matches_table }
 import ./flotation { Hull }
@@ -8,20 +8,11 @@ import ./plan { Plan }
 import ./safety
 import ./ship { Limit, Ship }
 import ./solution { solve }
-import ./strain { Strain, find_worst, is_no_worse }
+import ./strain
 import ./strips { Cuts }
 
-// `limits` has a row for each cut, and `conditions` has the rows of the whole plan. The report
-// starts at `first_step`, but the earlier rows still count toward whether the plan is safe.
-pub data Study {
-  cuts: Cuts,
-  limits: List<Limit>,
-  conditions: List<Condition>,
-  first_step: StepNumber = 1,
-}
-
-// The worst point of several rows. `index` is its place in `conditions`.
-pub data Closest { index: Size, strain: Strain }
+// A whole plan, judged. `limits` has a row for each cut.
+pub data Study { cuts: Cuts, limits: List<Limit>, conditions: List<Condition> }
 
 pub fn study_plan(ship: Ship, plan: Plan) -> Study {
   claim strips.follows_ship(result.cuts, ship)
@@ -151,20 +142,6 @@ pub fn Study.is_safe(self) -> Bool {
   @conditions.all(condition => condition.verdict() == :within_limits)
 }
 
-// Whether a row is in the report, and not done with.
-pub fn Study.reports(self, row: Condition) -> Bool { row.number >= @first_step }
-
-pub fn Study.reported_rows(self) -> List<read Condition> {
-  claim result == @conditions.filter(row => row.number >= @first_step)
-
-  var rows = List<read Condition>()
-  for row in @conditions {
-    if @reports(row) { rows.push(row) }
-  }
-
-  rows
-}
-
 // The steps that the plan's verdict counts. Each is there once, however many of its rows have this
 // verdict.
 pub fn Study.steps_with(self, verdict: Verdict) -> List<StepNumber> {
@@ -181,74 +158,4 @@ pub fn Study.steps_with(self, verdict: Verdict) -> List<StepNumber> {
   steps.sort()
   steps.dedup()
   steps
-}
-
-// Those of them that have no row in the report.
-pub fn Study.earlier_steps_with(self, verdict: Verdict) -> List<StepNumber> {
-  claim every i in 1..result.size { result[i - 1] < result[i] }
-  claim every step in result { step < @first_step }
-
-  // The harm that must never happen: the verdict counts a step that the report doesn't point to,
-  // or the report blames one that it doesn't count.
-  claim every step: StepNumber {
-    @steps_with(verdict).has(step)
-      == (result.has(step)
-        or @reported_rows().any(row => row.number == step and row.verdict() == verdict))
-  }
-
-  @steps_with(verdict).filter(step => step < @first_step)
-}
-
-// The worst point that the report names, and that the chart marks.
-pub fn Study.closest(self) -> Closest? {
-  claim result == @closest_from(@first_step)
-
-  @closest_from(@first_step)
-}
-
-// The worst point of this step and those after it. Returns none if none of them is solved.
-pub fn Study.closest_from(self, step: StepNumber) -> Closest? {
-  claim (result is none)
-    == @conditions.all(condition => condition.number < step or condition.outcome is :unsolved(_))
-  claim if result is some(closest) {
-    @conditions.get(closest.index) is some(condition)
-      and condition.number >= step
-      and condition.outcome is :solved(solution)
-      and closest.strain == solution.worst()
-  }
-
-  claim if result is some(closest) {
-    every condition in @conditions {
-      if condition.number >= step and condition.outcome is :solved(solution) {
-        is_no_worse(solution.worst(), closest.strain)
-      }
-    }
-  }
-
-  // Of equal shares, it's the earliest row's.
-  claim if result is some(closest) {
-    every index, condition in @conditions {
-      if index < closest.index
-          and condition.number >= step
-          and condition.outcome is :solved(solution) {
-        not is_no_worse(closest.strain, solution.worst())
-      }
-    }
-  }
-
-  var candidates = List<Closest>()
-  for index, condition in @conditions {
-    // The candidates stay in the order of their rows, which is what settles a tie.
-    invariant every k in 0..candidates.size { candidates[k].index < index }
-    invariant every k in 0..candidates.size {
-      every j in 0..k { candidates[j].index < candidates[k].index }
-    }
-
-    if condition.number >= step and condition.outcome is :solved(solution) {
-      candidates.push(Closest { index, strain: solution.worst() })
-    }
-  }
-
-  if candidates.is_empty() { return none }
-  candidates[find_worst(candidates.map(candidate => candidate.strain))]
 }

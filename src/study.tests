@@ -1,7 +1,9 @@
 // Cases that can be worked out by hand. The comparisons with slower models are in models/.
-import ./plans { read_and_study, solution_of, study_of }
+import ./condition { Closest }
+import ./plans { closest_in, read_and_study, solution_of, study_of }
 import ./samples { barge, barge_json, bulker, bulker_json, bulker_plan_json }
 import ./ship { Block, Hold }
+import ./strain { Strain }
 import ./units { Position, Tonnes }
 
 fn Study.verdicts(self) -> List<Verdict> { @conditions.map(condition => condition.verdict()) }
@@ -11,8 +13,8 @@ fn Study.verdicts(self) -> List<Verdict> { @conditions.map(condition => conditio
 test "the closest step needn't be the heaviest or the last" {
   study = study_of(barge(), ["", `"Middle": 6000`, `"Aft": 2000, "Middle": 6000, "Fore": 2000`])
   expect study.is_safe()
-  expect study.closest() == Closest {
-    index: 1,
+  expect closest_in(study) == Closest {
+    condition: study.conditions[1],
     strain: Strain { kind: :sagging, x: 50, load: 37_500 * 10_000_000, limit: 40_000 * 10_000_000 },
   }
 }
@@ -23,8 +25,8 @@ test "of equal shares, the worst is the earliest step, then shear, then the furt
   study = study_of(even, [`"Middle": 19000`, "", `"Middle": 6000`, `"Middle": 6000`])
   :solved(solution) = study.conditions[2].outcome else panic("the barge floats")
   expect 4 * solution.worst_bending.load == 3 * solution.worst_bending.limit
-  expect study.closest() == Closest {
-    index: 2,
+  expect closest_in(study) == Closest {
+    condition: study.conditions[2],
     strain: Strain { kind: :shear, x: 25, load: 1_500_000, limit: 2_000_000 },
   }
 }
@@ -38,22 +40,8 @@ test "a step that's just over a limit makes the plan unsafe" {
 test "an unsolved step makes the plan unsafe, and the others are still studied" {
   study = study_of(barge(), [`"Middle": 19000`, `"Middle": 100`])
   expect study.verdicts() == [:unsolved, :within_limits]
-  expect not study.is_safe() and study.closest()?.index == 1
-  expect study_of(barge(), [`"Middle": 19000`]).closest() is none
-}
-
-test "from a later step, the worst point is the worst that's left, and earlier faults still count" {
-  tonnes = [7000, 6000, 3000, 6000, 19_000]
-  manifests = tonnes.map(mass => "\"Middle\": {mass}")
-  whole = study_of(barge(), manifests.map(manifest => manifest[..]))
-  worst: List<Int?> = [0, 1, 3, 3, none]
-  for index, expected in worst {
-    study = Study { ..whole, first_step: index + 1 }
-    expect study.closest()?.index == expected
-    expect study.reported_rows().map(row => row.number) == [1, 2, 3, 4, 5][index..]
-  }
-
-  expect not Study { ..study_of(barge(), [`"Middle": 7000`, ""]), first_step: 2 }.is_safe()
+  expect not study.is_safe() and closest_in(study)?.condition.number == 2
+  expect closest_in(study_of(barge(), [`"Middle": 19000`])) is none
 }
 
 test "a weight that no tilt can balance is unsolved" {
@@ -83,7 +71,7 @@ test "a weak spot that falls between the even cuts is found" {
   ]
   study = study_of(notched, [`"Middle": 6000`])
   expect not study.is_safe()
-  expect study.closest()?.strain
+  expect closest_in(study)?.strain
     == Strain { kind: :shear, x: 10.123, load: 607_380, limit: 600_000 }
 }
 
@@ -101,7 +89,7 @@ test "a plan isn't safe if bending is over its limit only between two cuts" {
   narrow.holds = [Hold { name: "Skid", from: 49.875, to: 50.125 }]
   study = study_of(narrow, [`"Skid": 1000`])
   expect not study.cuts.has(50) and study.verdicts() == [:over_limit]
-  closest = study.closest() else panic("the barge floats")
+  closest = closest_in(study) else panic("the barge floats")
   expect closest.strain.x == 50 and (F64(closest.strain.load) / 1e7 - 12_468.75).abs() < 0.05
 }
 
@@ -109,8 +97,8 @@ test "a plan isn't safe if bending is over its limit only between two cuts" {
 test "what's left over at the bow isn't taken for a load" {
   ship = ship.parse_ship(bulker_json.replace(": 10000", ": 0.001"))
   (_, study) = read_and_study(ship, bulker_plan_json)
-  closest = study.closest() else panic("the bulker floats")
-  expect study.is_safe() and closest.index == 3 and closest.strain.per_mille() == 816
+  closest = closest_in(study) else panic("the bulker floats")
+  expect study.is_safe() and closest.condition.number == 4 and closest.strain.per_mille() == 816
 }
 
 // An end weighs 20 t/m and has almost no buoyancy, so the shear 12 mm from it is 0.239 t. A limit
@@ -128,7 +116,7 @@ test "a shear that peaks just inside a tapered limit's tip is found, at either e
   ]
 
   study = study_of(pointed, [`"Hold": 5000`])
-  closest = study.closest() else panic("the barge floats")
+  closest = closest_in(study) else panic("the barge floats")
   expect (closest.strain.per_mille() - true_per_mille).abs() <= 20
   expect study.is_safe() == (true_per_mille <= 1000)
 }

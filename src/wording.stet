@@ -1,5 +1,6 @@
 // The figures and sentences that the printed report and the chart share.
 import ./condition { BestOrder, Condition }
+import ./excerpt { Excerpt }
 import ./girder
 import ./ship { Name, Ship }
 import ./solution { Unsolved }
@@ -27,8 +28,8 @@ pub fn draught(depth: Metres) -> Text { fixed(F64(depth), 2) }
 // Rounding first keeps a tiny negative number from printing as -0.0.
 fn fixed(value: F64, places: Int) -> Text { value.round_to(places).to_fixed(places) }
 
-pub fn title_ending(study: Study) -> Text {
-  if study.first_step == 1 { "" } else { ", from step {study.first_step}" }
+pub fn title_ending(excerpt: Excerpt) -> Text {
+  if excerpt.first_step == 1 { "" } else { ", from step {excerpt.first_step}" }
 }
 
 pub fn describe_strain(strain: Strain) -> Text {
@@ -80,10 +81,9 @@ pub fn describe_verdict(study: Study) -> Text {
 }
 
 // An unsolved step may well be worse than any that was solved, so this says when there are some.
-pub fn describe_closest_step(study: Study, index: Size) -> Text {
-  has_unsolved = study.reported_rows().any(condition => condition.verdict() == :unsolved)
+pub fn describe_closest_step(excerpt: Excerpt, closest: Condition) -> Text {
+  has_unsolved = excerpt.conditions().any(condition => condition.verdict() == :unsolved)
   worst = if has_unsolved { "Worst solved step" } else { "Worst step" }
-  closest = study.conditions[index]
   stage = if closest.progress is :part_way(done) { ", {describe_stage(done)}" } else { "" }
   "{worst}: {closest.number}, {closest.step.name}{stage}"
 }
@@ -99,8 +99,8 @@ pub fn label(row: Condition) -> Text {
 fn describe_stage(done: [Name]) -> Text { "part-way with {done.join(", ")} done" }
 
 // A sentence for each of the report's part-way rows, and for each of its best orders.
-pub fn describe_stages(ship: Ship, study: Study) -> List<Text> {
-  study.reported_rows().filter_map(row => match row.progress {
+pub fn describe_stages(ship: Ship, excerpt: Excerpt) -> List<Text> {
+  excerpt.conditions().filter_map(row => match row.progress {
     :part_way(done) => some(match row.outcome {
       :solved(_) => "Step {row.number} is worst {describe_stage(done)}."
       :unsolved(reason) =>
