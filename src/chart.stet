@@ -1,5 +1,5 @@
-// The chart: a headline, an overview, and a card for each row of the report with its curves
-// stacked.
+// The chart: a headline, an overview, and a card for each condition of the excerpt with its
+// curves stacked.
 import markup
 import unicode/wrapping
 import ./condition { Condition }

@@ -1,5 +1,5 @@
-// The top of the chart: a pair of bars for each row of the whole plan, for its shares of the
-// limits. The rows before the report's first are drawn as done with.
+// The top of the chart: a pair of bars for each condition of the whole plan, for its shares of the
+// limits. Those that are earlier than the excerpt are faded, and marked "done".
 import markup
 import ./condition { find_closest }
 import ./excerpt { Excerpt }
@@ -31,17 +31,17 @@ pub fn overview(excerpt: Excerpt, width: F64) -> Html {
   drawing.add(grid(scale, row_top(study.conditions.size)))
   for index, condition in study.conditions {
     top = row_top(index)
-    is_done = not excerpt.includes(condition)
+    is_earlier = not excerpt.includes(condition)
     name = svg.shorten(wording.label(condition), 12, names_width - 18)
     style = if condition == worst { "strong" } else { "" }
-    drawing.add(fade_if(is_done, svg.text(style, 16, top + 18, name)))
-    if is_done {
+    drawing.add(fade_if(is_earlier, svg.text(style, 16, top + 18, name)))
+    if is_earlier {
       drawing.add(svg.text("quiet end", width - 16, top + 18, "done"))
     }
 
     if condition.outcome is :solved(solution) {
-      drawing.add(bar("shear", solution.worst_shear, scale, top + 3, is_done))
-      drawing.add(bar("bending", solution.worst_bending, scale, top + 15, is_done))
+      drawing.add(bar("shear", solution.worst_shear, scale, top + 3, is_earlier))
+      drawing.add(bar("bending", solution.worst_bending, scale, top + 15, is_earlier))
     } else {
       drawing.add(svg.text("strong alarm", scale.start + 6, top + 18, "UNSOLVED"))
     }
@@ -73,20 +73,20 @@ fn grid(scale: Scale, bottom: F64) -> Html {
   drawing
 }
 
-fn fade_if(is_done: Bool, take drawing: Html) -> Html {
-  if is_done { svg.faded(drawing) } else { drawing }
+fn fade_if(is_faded: Bool, take drawing: Html) -> Html {
+  if is_faded { svg.faded(drawing) } else { drawing }
 }
 
 // A share that's over its limit never fades, since it still fails the plan.
-fn bar(style: Str, strain: Strain, scale: Scale, top: F64, is_done: Bool) -> Html {
+fn bar(style: Str, strain: Strain, scale: Scale, top: F64, is_earlier: Bool) -> Html {
   end = scale.at(percentage(strain))
   tone = if strain.is_over_limit() { "strong alarm" } else { style }
   label = "{wording.percent(strain)} {if strain.load == 0 { style } else { strain.kind.name }}"
   area = Rect { left: scale.start, top, width: end - scale.start, height: 10 }
   Html.join([
-    fade_if(is_done, svg.rect(style, area)),
+    fade_if(is_earlier, svg.rect(style, area)),
     fade_if(
-      is_done and not strain.is_over_limit(),
+      is_earlier and not strain.is_over_limit(),
       svg.text("small {tone}", end + 6, top + 9, label),
     ),
   ])

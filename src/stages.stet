@@ -21,13 +21,15 @@ pub fn study_stages(ship: Ship, plan: Plan) -> Study {
     }
   }
 
-  // Each row has the figures of its step's end, or those that its load gets as a step of its own.
+  // Each condition has the figures of its step's end, or those that its load gets as a step of its
+  // own.
   claim if succeeds {
-    every row in result.conditions {
-      1 <= row.number <= plan.steps.size and match row.progress {
-        :part_way(done) => row == judge_stage(ship, plan, row.number - 1, done)
-        :finished(_) => row.step == plan.steps[row.number - 1]
-          and row.outcome == study.study_plan(ship, plan).conditions[row.number - 1].outcome
+    every condition in result.conditions {
+      1 <= condition.number <= plan.steps.size and match condition.progress {
+        :part_way(done) => condition == judge_stage(ship, plan, condition.number - 1, done)
+        :finished(_) => condition.step == plan.steps[condition.number - 1]
+          and condition.outcome
+            == study.study_plan(ship, plan).conditions[condition.number - 1].outcome
       }
     }
   }
@@ -35,36 +37,39 @@ pub fn study_stages(ship: Ship, plan: Plan) -> Study {
   changes.check_counts(ship.holds, plan)
   ends = study.study_plan(ship, plan)
 
-  rows = List.filled_by(plan.steps.size, index => step_rows(ship, plan, ends, index))
-  conditions = rows.flat_map(of_step => of_step)
-  prove every of_step in rows {
-    every row in of_step { conditions.has(row) }
+  by_step = List.filled_by(plan.steps.size, index => step_conditions(ship, plan, ends, index))
+  conditions = by_step.flat_map(of_step => of_step)
+  prove every of_step in by_step {
+    every condition in of_step { conditions.has(condition) }
   }
 
-  prove if conditions.all(row => passes(row)) {
+  prove if conditions.all(condition => passes(condition)) {
     every index in 0..plan.steps.size {
-      rows[index].all(row => passes(row)) and passes(ends.conditions[index])
+      by_step[index].all(condition => passes(condition)) and passes(ends.conditions[index])
     }
   }
 
   Study { ..ends, conditions }
 }
 
-fn step_rows(ship: Ship, plan: Plan, ends: Study, index: Size) -> List<Condition> {
+// The stages of one step that are worth showing, and then its end.
+fn step_conditions(ship: Ship, plan: Plan, ends: Study, index: Size) -> List<Condition> {
   require index < plan.steps.size and index < ends.conditions.size
   require ends.conditions[index].progress is :finished(_)
   claim changes_of(ship, plan, index).size <= changes.max_changes
-  claim if result.all(row => passes(row)) {
+  claim if result.all(condition => passes(condition)) {
     holds = changes_of(ship, plan, index)
     passes(ends.conditions[index]) and every done in 1..all_done(holds.size) {
       passes(judge_stage(ship, plan, index, done_holds(holds, done)))
     }
   }
 
-  claim every row in result {
-    match row.progress {
-      :part_way(done) => row.number == index + 1 and row == judge_stage(ship, plan, index, done)
-      :finished(_) => row == Condition { ..ends.conditions[index], progress: row.progress }
+  claim every condition in result {
+    match condition.progress {
+      :part_way(done) =>
+        condition.number == index + 1 and condition == judge_stage(ship, plan, index, done)
+      :finished(_) => condition
+        == Condition { ..ends.conditions[index], progress: condition.progress }
     }
   }
 
@@ -73,26 +78,23 @@ fn step_rows(ship: Ship, plan: Plan, ends: Study, index: Size) -> List<Condition
   if changed.size < 2 { return [end] }
 
   stages = changes.stages(changed.size)
-  conditions =
-    parallel.map(stages, done => judge_stage(ship, plan, index, done_holds(changed, done)))
+  judged = parallel.map(stages, done => judge_stage(ship, plan, index, done_holds(changed, done)))
   prove every done in 1..all_done(changed.size) {
-    if judge_stage(ship, plan, index, done_holds(changed, done)) returns stage {
-      conditions.has(stage)
-    }
+    if judge_stage(ship, plan, index, done_holds(changed, done)) returns stage { judged.has(stage) }
   } by {
     prove stages.has(done)
   }
 
-  order = best_order(changed, solved_stages(stages, conditions))
-  var rows = shown(conditions)
-  rows.push(Condition { ..end, progress: :finished(order) })
-  prove if rows.all(row => passes(row)) {
+  order = best_order(changed, solved_stages(stages, judged))
+  var kept = worth_showing(judged)
+  kept.push(Condition { ..end, progress: :finished(order) })
+  prove if kept.all(condition => passes(condition)) {
     every done in 1..all_done(changed.size) {
       if judge_stage(ship, plan, index, done_holds(changed, done)) returns stage { passes(stage) }
     }
   }
 
-  rows
+  kept
 }
 
 fn changes_of(ship: Ship, plan: Plan, index: Size) -> List<Name> {
@@ -116,14 +118,16 @@ fn alone(plan: Plan, step: Step) -> Plan {
   Plan { name: plan.name, water_density: plan.water_density, steps: [step] }
 }
 
-// `stages` has all of one step's stages, in their order.
-fn shown(stages: [Condition]) -> List<Condition> {
-  claim every row in result { stages.has(row) }
-  claim if result.all(row => passes(row)) { stages.all(stage => passes(stage)) }
+// Picks the worst solved stage and the first unsolved one. `stages` has all of one step's, in
+// order.
+fn worth_showing(stages: [Condition]) -> List<Condition> {
+  claim every condition in result { stages.has(condition) }
+  claim if result.all(condition => passes(condition)) { stages.all(stage => passes(stage)) }
 
   // If any stage is over a limit, or unsolved, then so is one that's shown.
   claim every stage in stages {
-    stage.verdict() == :within_limits or result.any(row => row.verdict() == stage.verdict())
+    stage.verdict() == :within_limits
+      or result.any(condition => condition.verdict() == stage.verdict())
   }
 
   // No solved stage has a larger share than the first that's shown.
@@ -134,21 +138,21 @@ fn shown(stages: [Condition]) -> List<Condition> {
     }
   }
 
-  var rows = List<Condition>()
+  var kept = List<Condition>()
   if find_closest(stages.map(stage => stage)) is some(worst) {
     // If any stage is over a limit, then so is the worst.
     prove every stage in stages {
       if stage.verdict() == :over_limit { worst.condition.verdict() == :over_limit }
     }
 
-    rows.push(worst.condition)
+    kept.push(worst.condition)
   }
 
   if stages.first_where(stage => stage.verdict() == :unsolved) is some(unsolved) {
-    rows.push(unsolved)
+    kept.push(unsolved)
   }
 
-  rows
+  kept
 }
 
 // `conditions` has one for each of the `stages`.

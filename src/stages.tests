@@ -6,9 +6,9 @@ import ./strain { Strain }
 import ./study
 
 fn labels(results: Study) -> List<Text> {
-  results.conditions.map(row => match row.progress {
-    :part_way(done) => "{row.number} {done.join("+")}"
-    :finished(_) => "{row.number}"
+  results.conditions.map(condition => match condition.progress {
+    :part_way(done) => "{condition.number} {done.join("+")}"
+    :finished(_) => "{condition.number}"
   })
 }
 
@@ -160,14 +160,15 @@ test "the rows, the verdict and the best order are those of every stage typed ou
   part_way = [worst?.0, unsolved].filter_map(done => done)
 
   results = study_of(tanked, [manifests[0], manifests[order.size - 1]], with_stages: true)
-  rows = results.conditions
+  conditions = results.conditions
   expect results.is_safe() == typed.is_safe()
   expect labels(results) == ["1"] + part_way.map(done => "2 {names(done).join("+")}") + ["2"]
-  expect rows.map(row => row.outcome) == ([""] + part_way + ["0123"]).map(done => outcomes[done])
+  expect conditions.map(condition => condition.outcome)
+    == ([""] + part_way + ["0123"]).map(done => outcomes[done])
 
   var best: (Text, Strain)? = none
   try_orders("", Strain { kind: :shear, x: 0, load: 0, limit: 1 }, changed, outcomes, edit best)
-  progress = rows[rows.size - 1].progress
+  progress = conditions[conditions.size - 1].progress
   if stages.is_empty() {
     expect progress == :finished(none)
   } else if best is some((digits, least)) {

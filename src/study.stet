@@ -142,17 +142,18 @@ pub fn Study.is_safe(self) -> Bool {
   @conditions.all(condition => condition.verdict() == :within_limits)
 }
 
-// The steps that the plan's verdict counts. Each is there once, however many of its rows have this
-// verdict.
+// The steps that the plan's verdict counts. Each is there once, however many of its conditions have
+// this verdict.
 pub fn Study.steps_with(self, verdict: Verdict) -> List<StepNumber> {
   claim every i in 1..result.size { result[i - 1] < result[i] }
   claim every step: StepNumber {
-    result.has(step) == @conditions.any(row => row.number == step and row.verdict() == verdict)
+    result.has(step)
+      == @conditions.any(condition => condition.number == step and condition.verdict() == verdict)
   }
 
   var steps = List<StepNumber>()
-  for row in @conditions {
-    if row.verdict() == verdict { steps.push(row.number) }
+  for condition in @conditions {
+    if condition.verdict() == verdict { steps.push(condition.number) }
   }
 
   steps.sort()

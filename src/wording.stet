@@ -88,25 +88,24 @@ pub fn describe_closest_step(excerpt: Excerpt, closest: Condition) -> Text {
   "{worst}: {closest.number}, {closest.step.name}{stage}"
 }
 
-// What the chart calls a row. The end of this may be cut off, so it says "part-way" early.
-pub fn label(row: Condition) -> Text {
-  match row.progress {
-    :part_way(done) => "Step {row.number} part-way: {done.join(", ")} done"
-    :finished(_) => "{row.number}. {row.step.name}"
+// What the chart calls a condition. The end of this may be cut off, so it says "part-way" early.
+pub fn label(condition: Condition) -> Text {
+  match condition.progress {
+    :part_way(done) => "Step {condition.number} part-way: {done.join(", ")} done"
+    :finished(_) => "{condition.number}. {condition.step.name}"
   }
 }
 
 fn describe_stage(done: [Name]) -> Text { "part-way with {done.join(", ")} done" }
 
-// A sentence for each of the report's part-way rows, and for each of its best orders.
+// A sentence for each of the excerpt's stages, and for each of its best orders.
 pub fn describe_stages(ship: Ship, excerpt: Excerpt) -> List<Text> {
-  excerpt.conditions().filter_map(row => match row.progress {
-    :part_way(done) => some(match row.outcome {
-      :solved(_) => "Step {row.number} is worst {describe_stage(done)}."
-      :unsolved(reason) =>
-        "Step {row.number} is unsolved {describe_stage(done)}: {describe_unsolved(reason, ship)}."
+  excerpt.conditions().filter_map(condition => match condition.progress {
+    :part_way(done) => some(match condition.outcome {
+      :solved(_) => "Step {condition.number} is worst {describe_stage(done)}."
+      :unsolved(reason) => "Step {condition.number} is unsolved {describe_stage(done)}: {describe_unsolved(reason, ship)}."
     })
-    :finished(order) => order.map(best => describe_order(row.number, best))
+    :finished(order) => order.map(best => describe_order(condition.number, best))
   })
 }
 
