@@ -1,9 +1,9 @@
 // The chart: a headline, an overview, and a card for each condition of the excerpt with its
 // curves stacked.
 import markup
-import unicode/wrapping
 import ./condition { Condition }
 import ./excerpt { Excerpt }
+import ./lettering { Lettering }
 import ./overview
 import ./panels { Extents, Panel }
 import ./plan { Plan }
@@ -77,7 +77,7 @@ pub fn chart(ship: Ship, plan: Plan, excerpt: Excerpt) -> Text {
     bottom = area.bottom()
   }
 
-  drawing.add(svg.text("quiet", margin, bottom + 26, wording.describe_tolerance(ship)))
+  drawing.add(Lettering.plain.draw(margin, bottom + 26, wording.describe_tolerance(ship), "quiet"))
   document("{names}{wording.title_ending(excerpt)}", bottom + 44, drawing).xml()
 }
 
@@ -95,13 +95,14 @@ fn document(title: Str, height: F64, drawing: Html) -> Html {
 // Also returns its height.
 fn headline(names: Str, excerpt: Excerpt) -> (Html, F64) {
   ending = wording.title_ending(excerpt)
-  title = svg.shorten(names, 26, content_width - svg.text_width(ending, 26)) + ending
-  var drawing = svg.fitted_text("title", margin, 46, title, 26)
+  title = Lettering.title.shorten(names, content_width - Lettering.title.width(ending)) + ending
+  var drawing = Lettering.title.draw_within_width(margin, 46, title)
   tone = if excerpt.whole.is_safe() { "" } else { "alarm" }
-  drawing.add(svg.text("lead strong {tone}", margin, 76, wording.describe_verdict(excerpt.whole)))
+  verdict = wording.describe_verdict(excerpt.whole)
+  drawing.add(Lettering.lead.draw(margin, 76, verdict, "strong {tone}"))
   lines = worst_point_lines(excerpt)
   for row, line in lines {
-    drawing.add(svg.text("lead", margin, 100 + 22 * F64(row), line))
+    drawing.add(Lettering.lead.draw(margin, 100 + 22 * F64(row), line))
   }
 
   (drawing, 96 + 22 * F64(max(lines.size, 1)))
@@ -113,21 +114,24 @@ fn worst_point_lines(excerpt: Excerpt) -> List<Text> {
   point = "Worst point: {wording.describe_strain(closest.strain)}."
   match closest.condition.progress {
     // The holds that are done come last, and cutting them off would hide which stage it is.
-    :part_way(_) => svg.wrap("{step}.", 16, sentence_width) + [point]
-    :finished(_) => ["{svg.shorten(step, 16, content_width / 3)}. {point}"]
+    :part_way(_) => Lettering.lead.wrap("{step}.", sentence_width) + [point]
+    :finished(_) => ["{Lettering.lead.shorten(step, content_width / 3)}. {point}"]
   }
 }
 
 // The report's sentences on stages and best orders, and their height. Returns none if it has none.
 fn stage_notes(ship: Ship, excerpt: Excerpt) -> (Html, F64)? {
-  lines =
-    wording.describe_stages(ship, excerpt).flat_map(note => svg.wrap(note, 12, sentence_width))
+  notes = wording.describe_stages(ship, excerpt)
+  lines = notes.flat_map(note => Lettering.plain.wrap(note, sentence_width))
   if lines.is_empty() { return none }
 
   height = 48 + 18 * F64(lines.size)
   var drawing = svg.rect("frame", Rect { left: 0, top: 0, width: content_width, height })
-  drawing.add(svg.text("heading", 16, 27, "Each step's worst stages, and its best order"))
-  for row, line in lines { drawing.add(svg.text("note", 16, 50 + 18 * F64(row), line)) }
+  drawing.add(Lettering.heading.draw(16, 27, "Each step's worst stages, and its best order"))
+  for row, line in lines {
+    drawing.add(Lettering.plain.draw(16, 50 + 18 * F64(row), line, "note"))
+  }
+
   (drawing, height)
 }
 
@@ -144,12 +148,12 @@ fn legend(y: F64) -> Html {
   var drawing: Html = "", x = margin
   for (swatch, label) in keys {
     drawing.add(svg.rect(swatch, Rect { left: x, top: y - 10, width: 18, height: 12 }))
-    drawing.add(svg.text("", x + 24, y, label))
-    x += 44 + 7.2 * F64(label.size)  // Ordinary words average no more than this to a letter.
+    drawing.add(Lettering.plain.draw(x + 24, y, label))
+    x += 44 + lettering.legend_label_width(label)
   }
 
   note = "The stern is at the left. Solved steps share their scales, and the worst is outlined."
-  drawing.add(svg.text("quiet end", page_width - margin, y, note))
+  drawing.add(Lettering.plain.draw(page_width - margin, y, note, "quiet end"))
   drawing
 }
 
@@ -186,10 +190,9 @@ fn Sheet.card(self, condition: Condition, width: F64, is_worst: Bool) -> Html {
       subject = if condition.progress is :part_way(_) { "stage" } else { "step" }
       why = "This {subject} is unsolved, so it has no shear or bending: "
         + "{wording.describe_unsolved(reason, @ship)}."
-      for row, words in wrapping.at_spaces(why, width - 48, word => svg.text_width(word, 16)) {
-        drawing.add(
-          svg.text("lead alarm middle", width / 2, bending.area.top - 40 + 22 * F64(row), words)
-        )
+      for row, words in Lettering.lead.wrap(why, width - 48) {
+        y = bending.area.top - 40 + 22 * F64(row)
+        drawing.add(Lettering.lead.draw(width / 2, y, words, "alarm middle"))
       }
     }
   }
@@ -212,10 +215,11 @@ fn card_heading(condition: Condition, width: F64) -> Html {
   }
 
   tone = if condition.verdict() == :within_limits { "" } else { "alarm" }
-  room = width - 44 - svg.text_width(standing, 15)
+  room = width - 44 - Lettering.heading.width(standing)
+  label = Lettering.heading.shorten(wording.label(condition), room)
   Html.join([
-    svg.fitted_text("heading", 16, 27, svg.shorten(wording.label(condition), 15, room), 15),
-    svg.text("heading end {tone}", width - 16, 27, standing),
-    svg.text("quiet", 16, 46, facts),
+    Lettering.heading.draw_within_width(16, 27, label),
+    Lettering.heading.draw(width - 16, 27, standing, "end {tone}"),
+    Lettering.plain.draw(16, 46, facts, "quiet"),
   ])
 }

@@ -215,7 +215,7 @@ test "a long best order is wrapped, and none of it is lost" {
   names = wordy.holds.map(hold => hold.name)
   manifest = "\"{names[0]}\": 1500, \"{names[1]}\": 7000, \"{names[2]}\": 2000"
   notes = texts(chart_of(plan_json(["", manifest]), wordy, with_stages: true), "note")
-  expect notes.all(note => svg.text_width(note, 12) <= content_width)
+  expect notes.all(note => Lettering.plain.width(note) <= content_width)
   expect notes.join(" ").ends_with(": {names[0]}, {names[2]}, {names[1]}.")
 }
 
@@ -271,7 +271,7 @@ test "a long title is cut short before its ending" {
   steps = barge_plan_json.replace("first", "x".repeat(200))
   [title] = texts(chart_of(steps, with_stages: true, first_step: 2), "title")
     else panic("a chart has one title")
-  expect title.ends_with("x…, from step 2") and svg.text_width(title, 26) <= content_width
+  expect title.ends_with("x…, from step 2") and Lettering.title.width(title) <= content_width
 }
 
 fn check_title(drawing: Str, first_step: Int, font: Font) {

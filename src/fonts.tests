@@ -1,6 +1,6 @@
 // How wide the chart's words really are, as measured in Chromium. This shares nothing with the
 // chart's own guess.
-import ./svg
+import ./lettering { Lettering }
 
 // Liberation Sans has Arial's widths. DejaVu Sans is a common, and wide, stand-in for both.
 pub type Font = liberation | dejavu
@@ -72,7 +72,7 @@ test "no measured character is wider than the chart allows for" {
     for code in Int(first)..=Int(last) {
       char = Char.of(u32(code)) else panic("these are all characters")
       for font in Font.all {
-        expect font.width("{char}", 1) <= svg.text_width("{char}", 1)
+        expect font.width("{char}", 16) <= Lettering.lead.width("{char}")
       }
     }
   }

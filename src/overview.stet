@@ -3,9 +3,11 @@
 import markup
 import ./condition { find_closest }
 import ./excerpt { Excerpt }
+import ./lettering { Lettering }
+import ./scale { Scale }
 import ./strain { Strain }
 import ./study { Study }
-import ./svg { Point, Rect, Scale }
+import ./svg { Point, Rect }
 import ./wording
 
 const heading_height = 52.0
@@ -22,7 +24,9 @@ pub fn overview(excerpt: Excerpt, width: F64) -> Html {
   scale = Scale { low: 0, high: highest_percentage(study), start: names_width, end: width - 150 }
 
   var drawing = svg.rect("frame", Rect { left: 0, top: 0, width, height: height(study) })
-  drawing.add(svg.text("heading", 16, 27, "Share of the local limit, at each step's worst points"))
+  drawing.add(
+    Lettering.heading.draw(16, 27, "Share of the local limit, at each step's worst points")
+  )
   if study.conditions.find_where(condition => condition == worst) is some(index) {
     band = Rect { left: 8, top: row_top(index), width: width - 16, height: row_height }
     drawing.add(svg.rect("band", band))
@@ -32,18 +36,18 @@ pub fn overview(excerpt: Excerpt, width: F64) -> Html {
   for index, condition in study.conditions {
     top = row_top(index)
     is_earlier = not excerpt.includes(condition)
-    name = svg.shorten(wording.label(condition), 12, names_width - 18)
-    style = if condition == worst { "strong" } else { "" }
-    drawing.add(fade_if(is_earlier, svg.text(style, 16, top + 18, name)))
+    name = Lettering.plain.shorten(wording.label(condition), names_width - 18)
+    look = if condition == worst { "strong" } else { "" }
+    drawing.add(fade_if(is_earlier, Lettering.plain.draw(16, top + 18, name, look)))
     if is_earlier {
-      drawing.add(svg.text("quiet end", width - 16, top + 18, "done"))
+      drawing.add(Lettering.plain.draw(width - 16, top + 18, "done", "quiet end"))
     }
 
     if condition.outcome is :solved(solution) {
       drawing.add(bar("shear", solution.worst_shear, scale, top + 3, is_earlier))
       drawing.add(bar("bending", solution.worst_bending, scale, top + 15, is_earlier))
     } else {
-      drawing.add(svg.text("strong alarm", scale.start + 6, top + 18, "UNSOLVED"))
+      drawing.add(Lettering.plain.draw(scale.start + 6, top + 18, "UNSOLVED", "strong alarm"))
     }
   }
 
@@ -65,7 +69,9 @@ fn grid(scale: Scale, bottom: F64) -> Html {
   for tick in scale.ticks(90) {
     x = scale.at(tick)
     drawing.add(svg.line("grid", [Point { x, y: heading_height }, Point { x, y: bottom }]))
-    drawing.add(svg.text("small quiet middle", x, heading_height - 5, "{wording.figure(tick)}%"))
+    drawing.add(
+      Lettering.small.draw(x, heading_height - 5, "{wording.figure(tick)}%", "quiet middle")
+    )
   }
 
   x = scale.at(100)
@@ -87,7 +93,7 @@ fn bar(style: Str, strain: Strain, scale: Scale, top: F64, is_earlier: Bool) -> 
     fade_if(is_earlier, svg.rect(style, area)),
     fade_if(
       is_earlier and not strain.is_over_limit(),
-      svg.text("small {tone}", end + 6, top + 9, label),
+      Lettering.small.draw(end + 6, top + 9, label, tone),
     ),
   ])
 }

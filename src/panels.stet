@@ -1,11 +1,13 @@
 // The three plots of one step: weight and buoyancy, shear, and bending.
 import markup
 import ./condition { Condition }
+import ./lettering { Lettering }
+import ./scale { Scale }
 import ./ship { Ship }
 import ./solution { Solution }
 import ./strain { Strain }
 import ./study { Study }
-import ./svg { Point, Rect, Scale }
+import ./svg { Point, Rect }
 import ./units { Position, Tonnes }
 import ./wording
 
@@ -96,17 +98,17 @@ pub fn Panel.bending(self, ship: Ship, study: Study, solution: Solution) -> Html
 pub fn Panel.ruler(self) -> Html {
   y = @area.bottom() + 15
   Html.join(@along.ticks(60).map(x => {
-    svg.text("small quiet middle", @along.at(x), y, "{wording.figure(x)} m")
+    Lettering.small.draw(@along.at(x), y, "{wording.figure(x)} m", "quiet middle")
   }))
 }
 
 fn Panel.grid(self, caption: Str) -> Html {
-  var drawing = svg.text("small quiet strong", @area.left, @area.top - 6, caption)
+  var drawing = Lettering.small.draw(@area.left, @area.top - 6, caption, "quiet strong")
   for value in @up.ticks(16) {
     y = @up.at(value)
     across = [Point { x: @area.left, y }, Point { x: @area.right(), y }]
     drawing.add(svg.line(if value == 0 { "zero" } else { "grid" }, across))
-    drawing.add(svg.text("small quiet end", @area.left - 6, y + 3.5, wording.figure(value)))
+    drawing.add(Lettering.small.draw(@area.left - 6, y + 3.5, wording.figure(value), "quiet end"))
   }
 
   for distance in @along.ticks(60) {
@@ -161,6 +163,6 @@ fn Panel.curve(self, style: Str, cuts: [Position], values: [F64], worst: Strain)
 
   // The label goes above the panel, where it can't hide the curve.
   label = "{wording.percent(worst)} at {wording.position(worst)} m"
-  drawing.add(svg.text("strong end {color}", @area.right(), @area.top - 6, label))
+  drawing.add(Lettering.plain.draw(@area.right(), @area.top - 6, label, "strong end {color}"))
   drawing
 }

@@ -1,6 +1,7 @@
 // The ship from the side, with what's in each hold, and the water at the depth and tilt it floats.
 import markup
 import ./flotation { Waterline }
+import ./lettering { Lettering }
 import ./panels { Panel }
 import ./plan { Step }
 import ./ship { Hold, Section, Ship }
@@ -10,6 +11,9 @@ import ./wording
 
 // How much sea shows beyond each end of the hull.
 const sea_room = 16.0
+
+// From one line of a hold's label to the next.
+const line_height = 12.0
 
 // `previous` is the step before, so that the holds that have changed since then can stand out.
 pub fn profile(area: Rect, ship: Ship, step: Step, previous: Step, waterline: Waterline?) -> Html {
@@ -110,10 +114,10 @@ fn compartment(area: Rect, name: Str, tonnes: Tonnes, edge: Str) -> Html {
   var drawing = svg.rect("{fill} {edge}", area)
 
   labels = labels_that_fit(area, name, amount)
-  first_line = area.top + area.height / 2 + 9.5 - 6 * F64(labels.size)
+  first_line = area.top + area.height / 2 + 9.5 - line_height / 2 * F64(labels.size)
   for row, label in labels {
-    y = first_line + 12 * F64(row)
-    drawing.add(svg.text("small middle", area.left + area.width / 2, y, label))
+    y = first_line + line_height * F64(row)
+    drawing.add(Lettering.small.draw(area.left + area.width / 2, y, label, "middle"))
   }
 
   "<g><title>{name}: {amount}</title>{drawing}</g>\n"
@@ -122,6 +126,7 @@ fn compartment(area: Rect, name: Str, tonnes: Tonnes, edge: Str) -> Html {
 fn labels_that_fit(area: Rect, name: Str, amount: Str) -> List<Text> {
   choices: List<List<Text>> = [[name, amount], ["{name} {amount}"], [amount]]
   choices.first_where(lines => {
-    12 * F64(lines.size) <= area.height and lines.all(line => svg.text_width(line, 9) <= area.width)
+    line_height * F64(lines.size) <= area.height
+      and lines.all(line => lettering.hold_label_width(line) <= area.width)
   }) else []
 }
