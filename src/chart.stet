@@ -39,7 +39,7 @@ pub fn chart(ship: Ship, plan: Plan, excerpt: Excerpt) -> Text {
   study = excerpt.whole
   lightship = strips.spread(ship.lightship, study.cuts)
   sheet = Sheet { ship, plan, study, lightship, extents: Extents.of(study) }
-  names = "{ship.name}: {plan.name}"
+  names = wording.title_names(ship, plan)
 
   (heading, headline_height) = headline(names, excerpt)
   summary = Rect {
@@ -111,7 +111,7 @@ fn headline(names: Str, excerpt: Excerpt) -> (Html, F64) {
 fn worst_point_lines(excerpt: Excerpt) -> List<Text> {
   closest = excerpt.closest() else return []
   step = wording.describe_closest_step(excerpt, closest.condition)
-  point = "Worst point: {wording.describe_strain(closest.strain)}."
+  point = wording.describe_worst_point(closest.strain)
   match closest.condition.progress {
     // The holds that are done come last, and cutting them off would hide which stage it is.
     :part_way(_) => Lettering.lead.wrap("{step}.", sentence_width) + [point]
@@ -205,18 +205,19 @@ fn plot_area(card_width: F64, top: F64, height: F64) -> Rect {
 }
 
 fn card_heading(condition: Condition, width: F64) -> Html {
-  var facts = "{wording.exact(total_mass(condition.step.cargo))} t aboard", standing = "UNSOLVED"
+  var facts = "{wording.exact(total_mass(condition.step.cargo))} t aboard"
+  var standing = Text(wording.flag(condition.verdict()))
   if condition.outcome is :solved(solution) {
     waterline = solution.afloat.waterline
     facts.add(" · draught {wording.draught(waterline.aft)} m aft,")
     facts.add(" {wording.draught(waterline.fore)} m forward")
-    worst = solution.worst()
-    standing = "{if worst.is_over_limit() { "OVER LIMIT " } else { "" }}{wording.percent(worst)}"
+    if not standing.is_empty() { standing.add(" ") }
+    standing.add(wording.percent(solution.worst()))
   }
 
   tone = if condition.verdict() == :within_limits { "" } else { "alarm" }
   room = width - 44 - Lettering.heading.width(standing)
-  label = Lettering.heading.shorten(wording.label(condition), room)
+  label = Lettering.heading.shorten(overview.label(condition), room)
   Html.join([
     Lettering.heading.draw_within_width(16, 27, label),
     Lettering.heading.draw(width - 16, 27, standing, "end {tone}"),

@@ -1,7 +1,7 @@
 // The top of the chart: a pair of bars for each condition of the whole plan, for its shares of the
 // limits. Those that are earlier than the excerpt are faded, and marked "done".
 import markup
-import ./condition { find_closest }
+import ./condition { Condition, find_closest }
 import ./excerpt { Excerpt }
 import ./lettering { Lettering }
 import ./scale { Scale }
@@ -36,7 +36,7 @@ pub fn overview(excerpt: Excerpt, width: F64) -> Html {
   for index, condition in study.conditions {
     top = row_top(index)
     is_earlier = not excerpt.includes(condition)
-    name = Lettering.plain.shorten(wording.label(condition), names_width - 18)
+    name = Lettering.plain.shorten(label(condition), names_width - 18)
     look = if condition == worst { "strong" } else { "" }
     drawing.add(fade_if(is_earlier, Lettering.plain.draw(16, top + 18, name, look)))
     if is_earlier {
@@ -47,11 +47,21 @@ pub fn overview(excerpt: Excerpt, width: F64) -> Html {
       drawing.add(bar("shear", solution.worst_shear, scale, top + 3, is_earlier))
       drawing.add(bar("bending", solution.worst_bending, scale, top + 15, is_earlier))
     } else {
-      drawing.add(Lettering.plain.draw(scale.start + 6, top + 18, "UNSOLVED", "strong alarm"))
+      flag = wording.flag(:unsolved)
+      drawing.add(Lettering.plain.draw(scale.start + 6, top + 18, flag, "strong alarm"))
     }
   }
 
   drawing
+}
+
+// What the bars and the cards call a condition. The end of this may be cut off, so it says
+// "part-way" early.
+pub fn label(condition: Condition) -> Text {
+  match condition.progress {
+    :part_way(done) => "Step {condition.number} part-way: {done.join(", ")} done"
+    :finished(_) => "{condition.number}. {condition.step.name}"
+  }
 }
 
 fn row_top(index: Int) -> F64 { heading_height + row_height * F64(index) }
@@ -87,13 +97,13 @@ fn fade_if(is_faded: Bool, take drawing: Html) -> Html {
 fn bar(style: Str, strain: Strain, scale: Scale, top: F64, is_earlier: Bool) -> Html {
   end = scale.at(percentage(strain))
   tone = if strain.is_over_limit() { "strong alarm" } else { style }
-  label = "{wording.percent(strain)} {if strain.load == 0 { style } else { strain.kind.name }}"
+  share = "{wording.percent(strain)} {if strain.load == 0 { style } else { strain.kind.name }}"
   area = Rect { left: scale.start, top, width: end - scale.start, height: 10 }
   Html.join([
     fade_if(is_earlier, svg.rect(style, area)),
     fade_if(
       is_earlier and not strain.is_over_limit(),
-      Lettering.small.draw(end + 6, top + 9, label, tone),
+      Lettering.small.draw(end + 6, top + 9, share, tone),
     ),
   ])
 }

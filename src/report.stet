@@ -2,7 +2,7 @@
 // any earlier steps that are at fault, and the verdict on the whole plan.
 import printf
 import unicode { Align }
-import ./condition { Condition, Verdict }
+import ./condition { Condition }
 import ./excerpt { Excerpt }
 import ./plan { Plan }
 import ./ship { Ship, total_mass }
@@ -26,7 +26,8 @@ pub fn report(ship: Ship, plan: Plan, excerpt: Excerpt) -> Text {
   var rows: List<List<Text>> = [Column.all.map(column => Text(column.heading))]
   for condition in excerpt.conditions() { rows.push(row(condition)) }
 
-  title = printf.replace_control_chars("{ship.name}: {plan.name}{wording.title_ending(excerpt)}")
+  title =
+    printf.replace_control_chars(wording.title_names(ship, plan) + wording.title_ending(excerpt))
   steps = unicode.format_table(rows, Column.all.map(column => column.align))
   findings = findings(ship, excerpt).map(line => printf.replace_control_chars(line))
   "{title}\n\n{steps}\n{findings.join("\n")}\n"
@@ -40,14 +41,13 @@ fn row(condition: Condition) -> List<Text> {
     :finished(_) => ["{condition.number}", step.name, aboard]
   }
 
-  :solved(solution) =
-    condition.outcome else return start + ["-", "-", "-", "-", "-", "-", "", "UNSOLVED"]
+  flag = wording.flag(condition.verdict())
+  :solved(solution) = condition.outcome else return start + ["-", "-", "-", "-", "-", "-", "", flag]
 
   waterline = solution.afloat.waterline
   shear = solution.worst_shear
   bending = solution.worst_bending
   direction = if bending.load == 0 { "" } else { bending.kind.name }
-  flag = if condition.verdict() == :over_limit { "OVER LIMIT" } else { "" }
   start + [
     wording.draught(waterline.aft),
     wording.draught(waterline.fore),
@@ -70,11 +70,11 @@ fn findings(ship: Ship, excerpt: Excerpt) -> List<Text> {
 
   if excerpt.closest() is some(closest) {
     lines.push("{wording.describe_closest_step(excerpt, closest.condition)}.")
-    lines.push("Worst point: {wording.describe_strain(closest.strain)}.")
+    lines.push(wording.describe_worst_point(closest.strain))
   }
 
   lines.push(wording.describe_tolerance(ship))
-  for (verdict, fault) in [(Verdict.over_limit, "over a limit"), (Verdict.unsolved, "unsolved")] {
+  for (verdict, fault) in wording.faults {
     steps = excerpt.earlier_steps_with(verdict).map(step => "{step}")
     if not steps.is_empty() { lines.push("Earlier steps {fault}: {steps.join(", ")}.") }
   }

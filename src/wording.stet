@@ -1,7 +1,8 @@
 // The figures and sentences that the printed report and the chart share.
-import ./condition { BestOrder, Condition }
+import ./condition { BestOrder, Condition, Verdict }
 import ./excerpt { Excerpt }
 import ./girder
+import ./plan { Plan }
 import ./ship { Name, Ship }
 import ./solution { Unsolved }
 import ./strain { Strain }
@@ -28,15 +29,29 @@ pub fn draught(depth: Metres) -> Text { fixed(F64(depth), 2) }
 // Rounding first keeps a tiny negative number from printing as -0.0.
 fn fixed(value: F64, places: Int) -> Text { value.round_to(places).to_fixed(places) }
 
+// A title is these names and then its ending. They're apart because the chart may cut the names.
+pub fn title_names(ship: Ship, plan: Plan) -> Text { "{ship.name}: {plan.name}" }
+
 pub fn title_ending(excerpt: Excerpt) -> Text {
   if excerpt.first_step == 1 { "" } else { ", from step {excerpt.first_step}" }
 }
 
-pub fn describe_strain(strain: Strain) -> Text {
+// What marks a condition in the report's table, and on its bars and its card.
+pub table flag(verdict: Verdict) -> Str {
+  :within_limits => ""
+  :over_limit    => "OVER LIMIT"
+  :unsolved      => "UNSOLVED"
+}
+
+// The verdicts that fail a plan, in the order that they're listed, and what a step then is.
+pub const faults: List<(Verdict, Text)> = [(:over_limit, "over a limit"), (:unsolved, "unsolved")]
+
+pub fn describe_worst_point(strain: Strain) -> Text {
   kind = strain.kind
   load = "{figure(F64(strain.load) / F64(kind.scale))} {kind.unit}"
   limit = "{figure(F64(strain.limit) / F64(kind.scale))} {kind.unit}"
-  "{kind.name} of {load} at {position(strain)} m is {percent(strain)} of the limit there, {limit}"
+  "Worst point: {kind.name} of {load} at {position(strain)} m"
+    + " is {percent(strain)} of the limit there, {limit}."
 }
 
 pub fn describe_unsolved(reason: Unsolved, ship: Ship) -> Text {
@@ -65,49 +80,43 @@ pub fn describe_verdict(study: Study) -> Text {
   claim (result == "Every step is within the limits.") == study.is_safe()
 
   if study.is_safe() { return "Every step is within the limits." }
-  over = study.steps_with(:over_limit).size
-  unsolved = study.steps_with(:unsolved).size
 
-  var faults = List<Text>()
-  if over > 0 {
-    faults.push("{over.with_noun("step is", "steps are")} over a limit")
+  var counts = List<Text>()
+  for (verdict, fault) in faults {
+    count = study.steps_with(verdict).size
+    if count > 0 {
+      counts.push("{count.with_noun("step is", "steps are")} {fault}")
+    }
   }
 
-  if unsolved > 0 {
-    faults.push("{unsolved.with_noun("step is", "steps are")} unsolved")
-  }
-
-  "The plan fails: {faults.join(", and ")}."
+  "The plan fails: {counts.join(", and ")}."
 }
 
 // An unsolved step may well be worse than any that was solved, so this says when there are some.
 pub fn describe_closest_step(excerpt: Excerpt, closest: Condition) -> Text {
   has_unsolved = excerpt.conditions().any(condition => condition.verdict() == :unsolved)
   worst = if has_unsolved { "Worst solved step" } else { "Worst step" }
-  stage = if closest.progress is :part_way(done) { ", {describe_stage(done)}" } else { "" }
+  stage = if closest.progress is :part_way(done) { ", {part_way_with(done)}" } else { "" }
   "{worst}: {closest.number}, {closest.step.name}{stage}"
 }
-
-// What the chart calls a condition. The end of this may be cut off, so it says "part-way" early.
-pub fn label(condition: Condition) -> Text {
-  match condition.progress {
-    :part_way(done) => "Step {condition.number} part-way: {done.join(", ")} done"
-    :finished(_) => "{condition.number}. {condition.step.name}"
-  }
-}
-
-fn describe_stage(done: [Name]) -> Text { "part-way with {done.join(", ")} done" }
 
 // A sentence for each of the excerpt's stages, and for each of its best orders.
 pub fn describe_stages(ship: Ship, excerpt: Excerpt) -> List<Text> {
   excerpt.conditions().filter_map(condition => match condition.progress {
-    :part_way(done) => some(match condition.outcome {
-      :solved(_) => "Step {condition.number} is worst {describe_stage(done)}."
-      :unsolved(reason) => "Step {condition.number} is unsolved {describe_stage(done)}: {describe_unsolved(reason, ship)}."
-    })
+    :part_way(done) => some(describe_stage(condition, done, ship))
     :finished(order) => order.map(best => describe_order(condition.number, best))
   })
 }
+
+fn describe_stage(stage: Condition, done: [Name], ship: Ship) -> Text {
+  match stage.outcome {
+    :solved(_) => "Step {stage.number} is worst {part_way_with(done)}."
+    :unsolved(reason) =>
+      "Step {stage.number} is unsolved {part_way_with(done)}: {describe_unsolved(reason, ship)}."
+  }
+}
+
+fn part_way_with(done: [Name]) -> Text { "part-way with {done.join(", ")} done" }
 
 fn describe_order(number: Int, order: BestOrder) -> Text {
   match order {
