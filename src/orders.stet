@@ -155,10 +155,10 @@ spec fn has_no_repeats(order: [Int], count: Count) -> Bool {
 
 // Each stage on the way is solved, and has no larger a share than the ceiling.
 pub spec fn stays_within(order: [Int], solved: Solved, ceiling: Strain) -> Bool {
-  every size in 1..order.size { is_within(done_after(order, size), solved, ceiling) }
+  every size in 1..order.size { is_under_ceiling(done_after(order, size), solved, ceiling) }
 }
 
-spec fn is_within(done: Done, solved: Solved, ceiling: Strain) -> Bool {
+spec fn is_under_ceiling(done: Done, solved: Solved, ceiling: Strain) -> Bool {
   solved.get(done) is some(worst) and is_no_worse(worst, ceiling)
 }
 

@@ -19,16 +19,16 @@ data Span { aft: Station, fore: Station }
 pub fn worst_bending(limits: [Limit], curves: Curves) -> Strain {
   require lines_up(limits, curves)
   claim bounds_bending(result, limits, curves)
-  claim strain.is_no_worse(strain.worst_bending(limits, curves.bending), result)
+  claim strain.is_no_worse(strain.worst_bending_at_cuts(limits, curves.bending), result)
   claim if not result.is_over_limit() {
     every i, limit in limits { -limit.sagging <= curves.bending[i] <= limit.hogging }
   }
 
-  claim result == strain.worst_bending(limits, curves.bending)
+  claim result == strain.worst_bending_at_cuts(limits, curves.bending)
     or any i in 1..limits.size { span_before(limits, curves, i).has_bending(result) }
 
   // Starting from the worst of the cuts leaves only a few strips to search.
-  at_cuts = strain.worst_bending(limits, curves.bending)
+  at_cuts = strain.worst_bending_at_cuts(limits, curves.bending)
   var worst = at_cuts
   for i in 1..limits.size {
     invariant every j in 1..i { span_before(limits, curves, j).has_bending_within(worst) }

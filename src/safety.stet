@@ -31,7 +31,7 @@ pub spec fn strip_bears(
   aft.x <= cuts[strip]
     and cuts[strip + 1] <= fore.x
     and every x in cuts[strip].units..cuts[strip + 1].units + 1 {
-      is_within(
+      point_bears(
         aft,
         fore,
         x,
@@ -43,7 +43,7 @@ pub spec fn strip_bears(
 }
 
 // Compares loads at x, each multiplied by `scale`, with the straight lines between two rows.
-pub spec fn is_within(
+pub spec fn point_bears(
   aft: Limit,
   fore: Limit,
   x: Int,

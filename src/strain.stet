@@ -24,11 +24,12 @@ pub fn Strain.per_mille(self) -> i128 {
   (i128(@load) * 1000 + @limit - 1) / @limit
 }
 
+// The claims compare shares with this, so that they don't rely on `exceeds`.
 pub spec fn is_no_worse(strain: Strain, than: Strain) -> Bool {
   strain.load * than.limit <= than.load * strain.limit
 }
 
-// Whether this has a larger share than `other`.
+// Whether this has a larger share than `other`. The program compares shares only through this.
 pub fn Strain.exceeds(self, other: Strain) -> Bool {
   claim result == not is_no_worse(self, other)
 
@@ -37,8 +38,7 @@ pub fn Strain.exceeds(self, other: Strain) -> Bool {
 
 // Whether this has a larger share than `other`, or an equal one further aft.
 pub fn Strain.outranks(self, other: Strain) -> Bool {
-  (mine, theirs) = (i128(@load) * other.limit, i128(other.load) * @limit)
-  mine > theirs or (mine == theirs and @x < other.x)
+  @exceeds(other) or (not other.exceeds(self) and @x < other.x)
 }
 
 // Returns the position of the largest share, or of the first of several that tie.
@@ -51,9 +51,7 @@ pub fn find_worst(strains: [Strain]) -> Size {
 
   var worst: Size = 0
   for i, strain in strains {
-    if i128(strain.load) * strains[worst].limit > i128(strains[worst].load) * strain.limit {
-      worst = i
-    }
+    if strain.exceeds(strains[worst]) { worst = i }
   }
 
   worst
@@ -77,7 +75,8 @@ pub fn worst_shear(limits: [Limit], shear: [Tonnes]) -> Strain {
 }
 
 // `limits` and `bending` have a value for each cut. Of equal shares, it takes the furthest aft.
-pub fn worst_bending(limits: [Limit], bending: [TonneMetres]) -> Strain {
+// Bending can be worse between the cuts, where `peaks.worst_bending` looks too.
+pub fn worst_bending_at_cuts(limits: [Limit], bending: [TonneMetres]) -> Strain {
   require limits.size == bending.size and bending.size > 0
   claim any i in 0..bending.size {
     result == bending_strain(limits[i], bending[i]) and every aft in 0..i {

@@ -20,9 +20,9 @@ test "a small shear near a low limit is worse than a large one near a high limit
 }
 
 test "hogging and sagging each have their own limit" {
-  sag = worst_bending(limits, [0, 3000, -900])
+  sag = worst_bending_at_cuts(limits, [0, 3000, -900])
   expect sag.kind == :sagging and sag.x == 100 and sag.per_mille() == 900
-  hog = worst_bending(limits, [0, 3000, 900])
+  hog = worst_bending_at_cuts(limits, [0, 3000, 900])
   expect hog.kind == :hogging and hog.x == 50 and hog.per_mille() == 750
 }
 

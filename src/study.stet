@@ -78,7 +78,7 @@ pub fn study_plan(ship: Ship, plan: Plan) -> Study {
   // A plan is safe just when every step is solved and nothing is over a limit, at a cut or between.
   claim result.is_safe() == every condition in result.conditions {
     condition.outcome is :solved(solution)
-      and is_within(solution.curves.without_residue(result.cuts), result.limits)
+      and is_within_at_cuts(solution.curves.without_residue(result.cuts), result.limits)
       and not solution.worst_bending.is_over_limit()
   }
 
@@ -129,7 +129,7 @@ pub fn study_plan(ship: Ship, plan: Plan) -> Study {
   Study { cuts, limits, conditions }
 }
 
-spec fn is_within(curves: Curves, limits: [Limit]) -> Bool {
+spec fn is_within_at_cuts(curves: Curves, limits: [Limit]) -> Bool {
   curves.shear.size == limits.size
     and curves.bending.size == limits.size
     and every i, limit in limits {

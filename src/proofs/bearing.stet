@@ -34,7 +34,7 @@ pub proof fn worst_points_decide(
       spec span = span_before(limits, loads, strip + 1)
       spec (aft, fore) = (table[row - 1], table[row])
       prove every x in cuts[strip].units..cuts[strip + 1].units + 1 {
-        safety.is_within(
+        safety.point_bears(
           aft,
           fore,
           x,
@@ -130,7 +130,7 @@ proof fn stays_within_rows(
   require span.is_bending_within(bending, offset) and bending.load <= bending.limit
 
   spec x = span.aft.limit.x.units + offset
-  claim safety.is_within(aft, fore, x, span.shear(offset), span.bending(offset), span.length())
+  claim safety.point_bears(aft, fore, x, span.shear(offset), span.bending(offset), span.length())
 
   (first, second) = (span.aft.limit, span.fore.limit)
   (start, gap) = (first.x.units - aft.x.units, fore.x.units - aft.x.units)

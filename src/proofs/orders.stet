@@ -18,7 +18,7 @@ spec fn are_open(open: [Bool], count: Count, solved: Solved, ceiling: Strain, fi
   end = all_done(count)
   open.size == end + 1 and open[end] and every done in max(first, 1)..end {
     open[done]
-      == (is_within(done, solved, ceiling)
+      == (is_under_ceiling(done, solved, ceiling)
         and any change in 0..count { leads_on(change, open, done) })
   }
 }
@@ -31,8 +31,10 @@ spec fn follows(order: [Int], count: Count, open: [Bool]) -> Bool {
 // Of the stages that an order's first changes reach, up to the `last`, this has the largest share.
 spec fn hardest_stage(order: [Int], solved: Solved, ceiling: Strain, last: Int) -> Done {
   require 1 <= last < order.size and stays_within(order, solved, ceiling)
-  claim is_within(result, solved, ceiling)
-  claim every size in 1..last + 1 { is_within(done_after(order, size), solved, solved[result]) }
+  claim is_under_ceiling(result, solved, ceiling)
+  claim every size in 1..last + 1 {
+    is_under_ceiling(done_after(order, size), solved, solved[result])
+  }
 
   stage = done_after(order, last)
   if last == 1 { return stage }

@@ -106,7 +106,7 @@ pub proof fn bending_peaks_between_the_ends(limits: [Limit], curves: Curves, wor
   require lines_up(limits, curves)
     and curves.bending[0] == 0
     and curves.bending[limits.size - 1] == 0
-  require worst == strain.worst_bending(limits, curves.bending)
+  require worst == strain.worst_bending_at_cuts(limits, curves.bending)
     or any i in 1..limits.size { span_before(limits, curves, i).has_bending(worst) }
   claim spares_the_ends(worst, limits)
 
