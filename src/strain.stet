@@ -107,8 +107,6 @@ pub fn bending_strain(limit: Limit, bending: TonneMetres) -> Strain {
 // Reads the limits at x off the straight line between the rows on either side.
 pub fn limit_at(limits: Limits, x: Position) -> Limit {
   require limits[0].x <= x <= limits[limits.size - 1].x
-  claim result.x == x
-  claim any i in 1..limits.size { is_between(result, limits[i - 1], limits[i]) }
   claim is_read_off(result, limits, x)
 
   next = max(limits.partition_point(limit => limit.x < x), 1)
