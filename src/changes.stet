@@ -1,6 +1,7 @@
 // What a step changes, and the loads that the ship may pass through on the way.
+import ./input/reading { Invalid }
 import ./plan { Plan, Step }
-import ./ship { Hold, Invalid, Name }
+import ./ship { Hold, Name }
 
 // Each change doubles the number of stages to judge.
 pub const max_changes = 10

@@ -1,8 +1,9 @@
+import ./input/plan_file { parse_plan }
 import ./plans { bays_plan_json, plan_json }
 import ./samples { barge, barge_with_bays }
 
 fn steps_of(manifests: [Str]) -> List<Step> {
-  plan.parse_plan(plan_json(manifests), barge().holds).steps
+  parse_plan(plan_json(manifests), barge().holds).steps
 }
 
 test "the changes are in the ship's order, and a hold that's left out has 0" {
@@ -38,7 +39,7 @@ test "a stage has the done holds as they'll be, and the rest as they were" {
 
 fn refusal(counts: [Int]) -> Text {
   holds = barge_with_bays().holds
-  loading = plan.parse_plan(bays_plan_json(counts), holds)
+  loading = parse_plan(bays_plan_json(counts), holds)
   check_counts(holds, loading) catch e { return e.message }
   "accepted"
 }

@@ -2,6 +2,7 @@ import ./drawings {
   area_of, attribute, cards, extent, height_at, number, polylines, shapes, tags, texts,
 }
 import ./fonts { Font }
+import ./input/ship_file { parse_ship }
 import ./plans { plan_json, read_and_study }
 import ./samples {
   barge, barge_from, barge_json, barge_plan_json, bulker, bulker_plan_json, other_sterns,
@@ -43,7 +44,7 @@ test "an unsolved step shows its weight and the reason, and no curves" {
 
 // command/report.tests has the printed report of this plan's first two steps.
 test "the chart of a plan that fails in shear says what the report does" {
-  weak = ship.parse_ship(barge_json.replace(`"shear": 2000`, `"shear": 1100`))
+  weak = parse_ship(barge_json.replace(`"shear": 2000`, `"shear": 1100`))
   drawing = chart_of(plan_json([`"Fore": 6000`, `"Aft": 2000, "Middle": 6000`, ""]), weak)
   expect texts(drawing, "lead strong alarm")
     == ["The plan fails: 1 step is over a limit, and 1 step is unsolved."]

@@ -1,3 +1,4 @@
+import ./input/ship_file { parse_ship }
 import ./samples { barge, barge_from, barge_json, other_sterns }
 import ./ship { Block }
 import ./units { Mass }
@@ -43,7 +44,7 @@ test "areas are interpolated between draughts and between sections" {
   // The wedge holds 500 t at 1 m, and 1,000 t for each metre above. Its centre is a third of the
   // way along, where these weights put theirs.
   var wedge =
-    ship.parse_ship(barge_json.replace("[0, 10]", "[0, 1, 10]").replace("[0, 200]", "[0, 10, 190]"))
+    parse_ship(barge_json.replace("[0, 10]", "[0, 1, 10]").replace("[0, 200]", "[0, 10, 190]"))
   wedge.sections = [wedge.sections[0], ship.Section { x: 100, areas: [0, 0, 0] }]
   expect float_with(wedge, 0, 50, 4000).waterline == Waterline { aft: 6.5, fore: 6.5 }
 }

@@ -7,9 +7,12 @@ import system
 import ./chart
 import ./condition { StepNumber }
 import ./excerpt { Excerpt }
+import ./input/plan_file { parse_plan }
+import ./input/reading { Invalid }
+import ./input/ship_file { parse_ship }
 import ./plan
 import ./report
-import ./ship { Invalid }
+import ./ship
 import ./stages
 import ./study { Study }
 
@@ -71,11 +74,11 @@ fn run(options: Options) -> Bool {
     }
   }
 
-  vessel = ship.parse_ship(read_input(options.ship)) catch Invalid(e) {
+  vessel = parse_ship(read_input(options.ship)) catch Invalid(e) {
     fail Failure.bad_input("in the ship's file, {e.message}")
   }
 
-  loading = plan.parse_plan(read_input(options.plan), vessel.holds) catch Invalid(e) {
+  loading = parse_plan(read_input(options.plan), vessel.holds) catch Invalid(e) {
     fail Failure.bad_input("in the plan's file, {e.message}")
   }
 

@@ -31,8 +31,8 @@ test "damaged input is studied or refused, and never panics" (position: u16, new
   index = Int(position) % input.size
   input[index] = new_byte else ' '
 
-  vessel = ship.parse_ship(input[..barge_json.size]) catch _ { return }
-  loading = plan.parse_plan(input[barge_json.size..], vessel.holds) catch _ { return }
+  vessel = parse_ship(input[..barge_json.size]) catch _ { return }
+  loading = parse_plan(input[barge_json.size..], vessel.holds) catch _ { return }
   whole = study.study_plan(vessel, loading)
   excerpt = Excerpt { whole, first_step: 1 }
   _ = report.report(vessel, loading, excerpt)

@@ -1,6 +1,7 @@
 // Writes plans for the tests, and studies them.
 import ./condition { Closest }
 import ./excerpt { Excerpt }
+import ./input/plan_file { parse_plan }
 import ./plan { Plan }
 import ./ship { Ship }
 import ./solution { Solution }
@@ -39,7 +40,7 @@ pub fn bays_plan_json(counts: [Int]) -> Text {
 
 // Reads a plan's file, and judges it as the command would.
 pub fn read_and_study(ship: Ship, source: Str, with_stages: Bool = false) -> (Plan, Study) {
-  loading = plan.parse_plan(source, ship.holds)
+  loading = parse_plan(source, ship.holds)
   results = if with_stages {
     stages.study_stages(ship, loading)
   } else {

@@ -1,3 +1,4 @@
+import ./input/plan_file { parse_plan }
 import ./samples { barge, barge_plan_json, bulker }
 
 test "tanks that overlap the holds are drawn under them" {
@@ -6,7 +7,7 @@ test "tanks that overlap the holds are drawn under them" {
 }
 
 test "shows the tilt, and the hold that this step changed" {
-  steps = plan.parse_plan(barge_plan_json, barge().holds).steps
+  steps = parse_plan(barge_plan_json, barge().holds).steps
   area = Rect { left: 0, top: 0, width: 400, height: 114 }  // A metre of depth is 10 px.
   drawing = profile(area, barge(), steps[2], steps[1], Waterline { aft: 7, fore: 3 }).into_text()
   expect drawing.contains("class='sea' points='0,30.4 432,73.6 432,114 0,114'")

@@ -1,4 +1,5 @@
 // The ships and the example files that several modules' tests share.
+import ./input/ship_file { parse_ship }
 import ./ship { Ship }
 import ./units { Metres, Position, TonneMetres, Tonnes }
 
@@ -6,7 +7,7 @@ import ./units { Metres, Position, TonneMetres, Tonnes }
 pub const barge_json: Str = embed "../examples/barge.json"
 pub const barge_plan_json: Str = embed "../examples/barge-plan.json"
 
-pub fn barge() -> Ship { ship.parse_ship(barge_json) }
+pub fn barge() -> Ship { parse_ship(barge_json) }
 
 // The same barge, measured from another origin.
 pub fn barge_from(stern: Position) -> Ship {
@@ -63,7 +64,7 @@ pub fn barge_with_bays() -> Ship {
 pub const bulker_json: Str = embed "../examples/bulker.json"
 pub const bulker_plan_json: Str = embed "../examples/bulker-plan.json"
 
-pub fn bulker() -> Ship { ship.parse_ship(bulker_json) }
+pub fn bulker() -> Ship { parse_ship(bulker_json) }
 
 // A model of the bulker, whose lengths are `per_mille` thousandths of the real ones. With its cargo
 // scaled too, it has the same shares of its limits.

@@ -1,9 +1,6 @@
-// The ship's file: its shape, its empty weight, its holds and its limits.
+// The ship, just as its file gives it: its shape, its empty weight, its holds and its limits.
 import json { Json }
-import ./units { Mass, Metres, Position, TonneMetres, Tonnes, max_mass }
-
-// Weights are spread in whole kilograms, which are too coarse for a lighter hull.
-const min_lightship: Tonnes = 1
+import ./units { Mass, Metres, Position, TonneMetres, Tonnes }
 
 pub type Name = Text where not it.is_blank(), "can't be blank"
 
@@ -54,75 +51,9 @@ pub data Ship {
 
 pub Ship is Json
 
-// Says what's wrong with an input file, in words for the person who wrote it.
-pub data Invalid { message: Text }
-
 pub fn Ship.stern(self) -> Position { @sections[0].x }
 pub fn Ship.bow(self) -> Position { @sections[@sections.size - 1].x }
 pub fn Ship.length(self) -> Metres { @bow() - @stern() }
 pub fn Ship.deepest_draught(self) -> Metres { @draughts[@draughts.size - 1] }
 
 pub fn total_mass(blocks: [Block]) -> Tonnes { blocks.sum(block => block.tonnes) }
-
-// `describe` words the error if the source is JSON, but isn't a T.
-pub fn decode<T: Json + Owned>(source: [u8], describe: fn(json.Error) -> Text) -> T {
-  json.decode_strict<T>(source, accepts_non_finite: false) catch e {
-    if e.cause is :not_json and e.offset is some(offset) {
-      line = source.first_items(offset).count(byte => byte == '\n') + 1
-      fail Invalid { message: "line {line}: this isn't valid JSON" }
-    }
-
-    fail Invalid { message: describe(e) }
-  }
-}
-
-pub fn parse_ship(source: [u8]) -> Ship {
-  ship = decode<Ship>(source, e => "{e}")
-  ship.check_sections()
-  ship.check_lightship()
-  ship.check_holds()
-  ship.check_limits()
-  ship
-}
-
-fn Ship.check_sections(self) {
-  for section in @sections {
-    if section.areas.size != @draughts.size {
-      fail Invalid {
-        message: "the section at {section.x} m needs an area for each of {@draughts.size} draughts",
-      }
-    }
-  }
-}
-
-fn Ship.check_lightship(self) {
-  for block in @lightship { @check_inside(block.name, block.from, block.to) }
-  if not (min_lightship <= total_mass(@lightship) <= max_mass) {
-    fail Invalid { message: "the lightship must weigh at least 1 t and at most 10,000,000 t" }
-  }
-}
-
-fn Ship.check_holds(self) {
-  var names = Set<Text>()
-  for hold in @holds {
-    @check_inside(hold.name, hold.from, hold.to)
-    if names.has(hold.name) {
-      fail Invalid { message: "two holds are named '{hold.name}'" }
-    }
-
-    names.add(hold.name)
-  }
-}
-
-fn Ship.check_inside(self, name: Str, from: Position, to: Position) {
-  if from < @stern() or to > @bow() {
-    fail Invalid { message: "'{name}' isn't inside the hull, {@stern()} to {@bow()} m" }
-  }
-}
-
-// A limit is never guessed for a part of the hull that the table leaves out.
-fn Ship.check_limits(self) {
-  if @limits[0].x != @stern() or @limits[@limits.size - 1].x != @bow() {
-    fail Invalid { message: "the limits must run from end to end, {@stern()} to {@bow()} m" }
-  }
-}

@@ -1,3 +1,4 @@
+import ./input/ship_file { parse_ship }
 import ./samples { barge, barge_json }
 import ./units { Mass }
 
@@ -7,14 +8,14 @@ test "the barge is cut into even strips" {
 }
 
 test "there's a cut at a bulkhead that falls between the even ones" {
-  cuts = cut_hull(ship.parse_ship(barge_json.replace("25", "25.123")))
+  cuts = cut_hull(parse_ship(barge_json.replace("25", "25.123")))
   expect cuts.has(25.123) and cuts[0] == 0 and cuts.last() == 100
   for i in 1..cuts.size { expect cuts[i] - cuts[i - 1] <= 0.25 }
 }
 
 test "a hull that's shorter than 400 mm is cut at every millimetre" {
   short = barge_json.replace("100", "0.004").replace("25", "0.001").replace("75", "0.003")
-  expect cut_hull(ship.parse_ship(short)) == [0, 0.001, 0.002, 0.003, 0.004]
+  expect cut_hull(parse_ship(short)) == [0, 0.001, 0.002, 0.003, 0.004]
 }
 
 fn cuts_with_stern_limit(shear: Tonnes) -> Cuts {

@@ -1,5 +1,6 @@
 // Cases that can be worked out by hand. The comparisons with slower models are in models/.
 import ./condition { Closest }
+import ./input/ship_file { parse_ship }
 import ./plans { closest_in, read_and_study, solution_of, study_of }
 import ./samples { barge, barge_json, bulker, bulker_json, bulker_plan_json }
 import ./ship { Block, Hold }
@@ -21,7 +22,7 @@ test "the closest step needn't be the heaviest or the last" {
 
 // These limits make the shear at both bulkheads and the bending amidships all 75%.
 test "of equal shares, the worst is the earliest step, then shear, then the furthest aft" {
-  even = ship.parse_ship(barge_json.replace("40000", "50000"))
+  even = parse_ship(barge_json.replace("40000", "50000"))
   study = study_of(even, [`"Middle": 19000`, "", `"Middle": 6000`, `"Middle": 6000`])
   :solved(solution) = study.conditions[2].outcome else panic("the barge floats")
   expect 4 * solution.worst_bending.load == 3 * solution.worst_bending.limit
@@ -45,7 +46,7 @@ test "an unsolved step makes the plan unsafe, and the others are still studied" 
 }
 
 test "a weight that no tilt can balance is unsolved" {
-  ship = ship.parse_ship(barge_json.replace(`100, "tonnes": 2000`, `1, "tonnes": 40`))
+  ship = parse_ship(barge_json.replace(`100, "tonnes": 2000`, `1, "tonnes": 40`))
   expect study_of(ship, [""]).conditions[0].outcome is :unsolved(:unbalanced(_))
 }
 
@@ -85,7 +86,7 @@ test "shear peaks at the end of one of the empty ship's weights, between the eve
 
 // The skid is one strip long. The bending is 12,437.6 t·m at its ends and 12,468.75 at its middle.
 test "a plan isn't safe if bending is over its limit only between two cuts" {
-  var narrow = ship.parse_ship(barge_json.replace("40000", "12450"))
+  var narrow = parse_ship(barge_json.replace("40000", "12450"))
   narrow.holds = [Hold { name: "Skid", from: 49.875, to: 50.125 }]
   study = study_of(narrow, [`"Skid": 1000`])
   expect not study.cuts.has(50) and study.verdicts() == [:over_limit]
@@ -95,7 +96,7 @@ test "a plan isn't safe if bending is over its limit only between two cuts" {
 
 // A ship's bending limits often taper to nothing at its ends, and the file can't give 0.
 test "what's left over at the bow isn't taken for a load" {
-  ship = ship.parse_ship(bulker_json.replace(": 10000", ": 0.001"))
+  ship = parse_ship(bulker_json.replace(": 10000", ": 0.001"))
   (_, study) = read_and_study(ship, bulker_plan_json)
   closest = closest_in(study) else panic("the bulker floats")
   expect study.is_safe() and closest.condition.number == 4 and closest.strain.per_mille() == 816

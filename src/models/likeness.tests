@@ -1,5 +1,7 @@
 // Compares a ship's study with that of its mirror image, or of its scale model.
 import json
+import ../input/plan_file { parse_plan }
+import ../input/ship_file { parse_ship }
 import ../plan { Plan, Step }
 import ../plans { solution_of, study_of }
 import ../samples { barge, bulker, bulker_plan_json }
@@ -62,13 +64,13 @@ test "a model of any size is refused as too light, or has the real ship's shares
   scale: PerMille,
   index: BulkerStep,
 ) {
-  model = ship.parse_ship(json.encode(samples.scaled_bulker(scale))) catch _ {
+  model = parse_ship(json.encode(samples.scaled_bulker(scale))) catch _ {
     expect scale < 50
     return
   }
 
   real = bulker()
-  loading = plan.parse_plan(bulker_plan_json, real.holds)
+  loading = parse_plan(bulker_plan_json, real.holds)
   step = loading.steps[index]
   scaled = Step { ..step, cargo: step.cargo.map(block => samples.scaled_block(block, scale)) }
   full = solution_of(study_plan(real, Plan { ..loading, steps: [step] }))

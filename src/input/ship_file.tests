@@ -1,4 +1,5 @@
-import ./samples { barge, barge_json }
+import ../samples { barge, barge_json }
+import ../ship { Hold }
 
 // Returns why the barge's file is refused after an edit.
 fn refusal(before: Str, after: Str) -> Text {

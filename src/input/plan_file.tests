@@ -1,5 +1,5 @@
-import ./plans { plan_json }
-import ./samples { barge, barge_plan_json }
+import ../plans { plan_json }
+import ../samples { barge, barge_plan_json }
 
 // Returns why the barge's plan is refused after an edit.
 fn refusal(before: Str, after: Str) -> Text {
