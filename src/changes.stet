@@ -1,5 +1,5 @@
 // What a step changes, and the loads that the ship may pass through on the way.
-import ./input/reading { Invalid }
+import ./input/reading { Invalid, step_at }
 import ./plan { Plan, Step }
 import ./ship { Hold, Name }
 
@@ -61,7 +61,8 @@ pub fn check_counts(holds: [Hold], plan: Plan) {
   for index, step in plan.steps {
     count = changed_holds(holds, plan.step_before(index), step).size
     if count > max_changes {
-      fail Invalid { message: "step {index + 1} changes {count} holds, so split it" }
+      message = "{step_at(index)} changes {count} holds, so split it"
+      fail Invalid { file: :plan, message }
     }
   }
 }

@@ -74,22 +74,13 @@ fn run(options: Options) -> Bool {
     }
   }
 
-  vessel = parse_ship(read_input(options.ship)) catch Invalid(e) {
-    fail Failure.bad_input("in the ship's file, {e.message}")
-  }
-
-  loading = parse_plan(read_input(options.plan), vessel.holds) catch Invalid(e) {
-    fail Failure.bad_input("in the plan's file, {e.message}")
-  }
-
+  vessel = parse_ship(read_input(options.ship))
+  loading = parse_plan(read_input(options.plan), vessel.holds)
   if options.first_step > loading.steps.size {
     fail Failure.bad_input("--from is past the plan's last step, step {loading.steps.size}")
   }
 
-  whole = judge(vessel, loading, options.stages) catch Invalid(e) {
-    fail Failure.bad_input("in the plan's file, {e.message}")
-  }
-
+  whole = judge(vessel, loading, options.stages)
   excerpt = Excerpt { whole, first_step: options.first_step }
   if options.svg is some(file) {
     save_chart(options, file, chart.chart(vessel, loading, excerpt)) catch io.Error(e) {
@@ -114,8 +105,9 @@ fn main() -> u8 {
   options = cli.read<Options>("hull-loads") catch e { return cli.report(e) }
   is_safe = run(options) catch failure {
     return match failure {
-      :bad_input(message) => report_error(2, message)
-      :write_failed(message) => report_error(3, message)
+      Invalid(invalid) => report_error(2, invalid.describe())
+      Failure(:bad_input(message)) => report_error(2, message)
+      Failure(:write_failed(message)) => report_error(3, message)
     }
   }
 

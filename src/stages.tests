@@ -3,7 +3,6 @@ import ./samples { barge }
 import ./ship { Hold }
 import ./solution { Outcome }
 import ./strain { Strain }
-import ./study
 
 fn labels(results: Study) -> List<Text> {
   results.conditions.map(condition => match condition.progress {

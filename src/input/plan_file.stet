@@ -3,7 +3,7 @@ import json { Json }
 import ../plan { Density, Plan, Step }
 import ../ship { Block, Hold, Name, total_mass }
 import ../units { Mass, max_mass }
-import ./reading { Invalid, decode }
+import ./reading { Invalid, decode, step_at }
 import ./step_errors { describe_in_step }
 
 data WrittenPlan { name: Name, water_density: Density = 1.025, steps: WrittenSteps }
@@ -13,7 +13,8 @@ data WrittenStep { name: Name, manifest: Map<Text, Mass> }
 WrittenPlan is Json
 
 pub fn parse_plan(source: [u8], holds: [Hold]) -> Plan {
-  lay_out(decode<WrittenPlan>(source, e => describe_in_step(e, source) else "{e}"), holds)
+  written = decode<WrittenPlan>(:plan, source, e => describe_in_step(e, source) else "{e}")
+  lay_out(written, holds)
 }
 
 fn lay_out(written: WrittenPlan, holds: [Hold]) -> Plan {
@@ -27,7 +28,7 @@ fn lay_out(written: WrittenPlan, holds: [Hold]) -> Plan {
   var steps = List<Step>()
   for index, step in written.steps {
     cargo = stow(step.manifest, holds) catch e {
-      fail Invalid { message: "step {index + 1}: {e.message}" }
+      fail Invalid { file: :plan, message: "{step_at(index)}: {e.message}" }
     }
 
     steps.push(Step { name: step.name, cargo })
@@ -43,12 +44,12 @@ fn stow(manifest: Map<Text, Mass>, holds: [Hold]) -> List<Block> {
   var cargo = List<Block>()
   for name, tonnes in manifest {
     hold = holds.first_where(hold => hold.name == name)
-      else fail Invalid { message: "the ship has no hold named '{name}'" }
+      else fail Invalid { file: :plan, message: "the ship has no hold named '{name}'" }
     cargo.push(Block { name: hold.name, from: hold.from, to: hold.to, tonnes })
   }
 
   if total_mass(cargo) > max_mass {
-    fail Invalid { message: "the cargo must weigh at most 10,000,000 t" }
+    fail Invalid { file: :plan, message: "the cargo must weigh at most 10,000,000 t" }
   }
 
   cargo

@@ -49,6 +49,7 @@ test "refuses a misspelled name, and a weight that it would have to round" {
 
 test "refuses a plan with no steps" {
   expect parse_plan(`{"name": "None", "steps": []}`, []) fails Invalid {
+    file: :plan,
     message: `"steps": needs one or more`,
   }
 }

@@ -7,7 +7,7 @@ import ./reading { Invalid, decode }
 const min_lightship: Tonnes = 1
 
 pub fn parse_ship(source: [u8]) -> Ship {
-  ship = decode<Ship>(source, e => "{e}")
+  ship = decode<Ship>(:ship, source, e => "{e}")
   check_sections(ship)
   check_lightship(ship)
   check_holds(ship)
@@ -16,11 +16,10 @@ pub fn parse_ship(source: [u8]) -> Ship {
 }
 
 fn check_sections(ship: Ship) {
+  count = ship.draughts.size
   for section in ship.sections {
-    if section.areas.size != ship.draughts.size {
-      fail Invalid {
-        message: "the section at {section.x} m needs an area for each of {ship.draughts.size} draughts",
-      }
+    if section.areas.size != count {
+      fail invalid("the section at {section.x} m needs an area for each of {count} draughts")
     }
   }
 }
@@ -28,7 +27,7 @@ fn check_sections(ship: Ship) {
 fn check_lightship(ship: Ship) {
   for block in ship.lightship { check_inside(ship, block.name, block.from, block.to) }
   if not (min_lightship <= total_mass(ship.lightship) <= max_mass) {
-    fail Invalid { message: "the lightship must weigh at least 1 t and at most 10,000,000 t" }
+    fail invalid("the lightship must weigh at least 1 t and at most 10,000,000 t")
   }
 }
 
@@ -36,9 +35,7 @@ fn check_holds(ship: Ship) {
   var names = Set<Text>()
   for hold in ship.holds {
     check_inside(ship, hold.name, hold.from, hold.to)
-    if names.has(hold.name) {
-      fail Invalid { message: "two holds are named '{hold.name}'" }
-    }
+    if names.has(hold.name) { fail invalid("two holds are named '{hold.name}'") }
 
     names.add(hold.name)
   }
@@ -46,15 +43,15 @@ fn check_holds(ship: Ship) {
 
 fn check_inside(ship: Ship, name: Str, from: Position, to: Position) {
   if from < ship.stern() or to > ship.bow() {
-    fail Invalid { message: "'{name}' isn't inside the hull, {ship.stern()} to {ship.bow()} m" }
+    fail invalid("'{name}' isn't inside the hull, {ship.stern()} to {ship.bow()} m")
   }
 }
 
 // A limit is never guessed for a part of the hull that the table leaves out.
 fn check_limits(ship: Ship) {
   if ship.limits[0].x != ship.stern() or ship.limits[ship.limits.size - 1].x != ship.bow() {
-    fail Invalid {
-      message: "the limits must run from end to end, {ship.stern()} to {ship.bow()} m",
-    }
+    fail invalid("the limits must run from end to end, {ship.stern()} to {ship.bow()} m")
   }
 }
+
+fn invalid(message: Str) -> Invalid { Invalid { file: :ship, message } }

@@ -1,5 +1,6 @@
 // Rewords the JSON reader's errors inside a plan's steps, to place them as the report would.
 import json
+import ./reading { step_at }
 
 // The reader's own path counts from 0 and hides the hold, so this finds the hold in `source`, the
 // file's bytes. For a value that's null, these paths give these messages:
@@ -19,7 +20,7 @@ pub fn describe_in_step(error: json.Error, source: [u8]) -> Text? {
     rest.replace(".", ", ")
   }
 
-  "step {(try index.to_int()) + 1}{within}: {error.reason}"
+  "{step_at(try index.to_int())}{within}: {error.reason}"
 }
 
 // Returns the name of the member whose value starts at `offset`. In `{"Aft": 1, "No. \"2\"": -1}`,
