@@ -30,10 +30,8 @@
   hold. A file that isn't JSON is refused by its line. The ship's lists count from 0, as in "holds[0]".
 
 ### Judging a load
-- A load needs no margin, so one that equals its limit is within it. Percentages are rounded up.
+- A load needs no margin, so one that equals its limit is within it.
 - Shares are compared exactly, and not as they're printed.
-- Shear is positive where there's more weight than buoyancy aft. One limit holds in both directions.
-- Draughts are given at the first and last sections. A negative one means that end is out of the water.
 - The search for the tilt stops at 45 degrees, so a step that needs more is unsolved. Tilt has no other
   limit.
 - A ship may be loaded to the table's last draught. It floats level there if that's within the tolerance.

@@ -6,12 +6,19 @@ import ../plans { named_plan_json, plan_json }
 import ../samples { barge_from, barge_json, barge_plan_json, pointed_barge }
 import ../ship { Limit }
 
+const readme: Str = embed "../../README.md"
+
 // The example's plan, which is in salt water.
 
 test "reports each step and the worst point" with scenarios {
   with_tool(() => {
     expect run_command("ship plan") == CommandResult { stdout: barge_report }
   })
+}
+
+test "README.md's example has that report, whole" {
+  indented = barge_report.lines().map(line => if line.is_empty() { "" } else { "    {line}" })
+  expect readme.contains("\n\n{indented.join("\n")}\n\n")
 }
 
 test "with the origin amidships, only the positions change" with scenarios {
