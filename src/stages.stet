@@ -39,8 +39,15 @@ pub fn study_stages(ship: Ship, plan: Plan) -> Study {
 
   by_step = List.filled_by(plan.steps.size, index => step_conditions(ship, plan, ends, index))
   conditions = by_step.flat_map(of_step => of_step)
+
+  // Joining the steps' conditions loses none.
   prove every of_step in by_step {
     every condition in of_step { conditions.has(condition) }
+  }
+
+  // Nor has any other condition got in. This makes the proof about their figures quick.
+  prove every condition in conditions {
+    1 <= condition.number <= plan.steps.size and by_step[condition.number - 1].has(condition)
   }
 
   prove if conditions.all(condition => passes(condition)) {
@@ -82,6 +89,7 @@ fn step_conditions(ship: Ship, plan: Plan, ends: Study, index: Size) -> List<Con
   prove every done in 1..all_done(changed.size) {
     if judge_stage(ship, plan, index, done_holds(changed, done)) returns stage { judged.has(stage) }
   } by {
+    // Every such number is one of the stages that were judged.
     prove stages.has(done)
   }
 
